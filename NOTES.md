@@ -1,0 +1,21 @@
+# Notes
+
+## Open questions about the spec
+- **What if a booth can't be filled?** The spec wants every booth full, and allows only pairs to be
+  uncovered. Such a booth is left empty and reported, since a short team can't take turns.
+- **Must everyone in a booth understand every language?** We assume not: whoever understands the
+  speaker takes the microphone.
+- **What does a fee buy?** We assume a day, however many sessions it has.
+- **How much is less relay worth?** The spec asks for both low fees and little relay. The user sets
+  a price on relay, which is 100 euros unless they say otherwise.
+- **Which pairs are requested?** We assume each of a session's spoken languages into the language of
+  each of its booths.
+- **Can a booth work in two directions (retour)?** We assume not. A booth has one language.
+
+## Rules that must always hold
+1. Every requested pair has a real path with at most one relay, or is reported as uncovered.
+2. Nobody works into a language that they haven't listed.
+3. Nobody is in two booths at once, or in a booth while they're away.
+4. A booth has exactly the number of people that it requires, or is empty and reported.
+5. Everybody in a booth can take a turn, because they can follow something that's said in the room.
+6. Each person is paid their fee once for each day that they work.
