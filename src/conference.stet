@@ -1,0 +1,85 @@
+// What the agency knows before it plans: the sessions, their booths and the people it can hire.
+import json { Json }
+import unicode
+import ./period { Period }
+
+pub type Euros = Decimal(2)
+pub type Price = Euros where it >= 0, "can't be negative"
+pub type Name = Text where not unicode.trim(it).is_empty(), "can't be blank"
+pub type Headcount = Int where it >= 1
+
+// Any code or name will do. It's kept in lower case, so that "ES" and "es" are one language.
+pub data Language { code: Text }
+
+pub Language is Shown, FromText {
+  misfit = "must name a language"
+
+  fn text(self) -> Text { @code }
+
+  fn read(text: Str) -> Language? {
+    code = unicode.name_key(text)
+    if code.is_empty() { none } else { Language { code } }
+  }
+}
+
+pub data Interpreter {
+  name: Name,
+  understands: List<Language>,
+  speaks: List<Language>,  // The languages that they work into.
+  day_fee: Price,
+  away: List<Period> = [],
+}
+
+// A booth serves the audience that listens in its language.
+pub data Booth { language: Language, people: Headcount }
+
+pub data Session { name: Name, when: Period, spoken: List<Language>, booths: List<Booth> }
+
+pub data Conference { sessions: List<Session>, interpreters: List<Interpreter> }
+
+Conference is Json
+
+pub data InvalidInput { message: Text }
+
+// Reads a conference from JSON. An unknown field is refused, since a misspelled "away" would
+// otherwise book someone who can't come.
+pub fn parse(source: [u8]) -> Conference {
+  conference = json.decode_strict<Conference>(source) catch e {
+    fail InvalidInput { message: "{e}" }
+  }
+
+  // Someone who was listed twice could be booked twice.
+  if first_repeat(conference.interpreters.map(person => person.name)) is some(name) {
+    fail InvalidInput { message: "two interpreters are named {name}" }
+  }
+
+  for session in conference.sessions {
+    if session.mistake() is some(mistake) {
+      fail InvalidInput { message: "{session.name} ({session.when}): {mistake}" }
+    }
+  }
+
+  conference
+}
+
+fn Session.mistake(self) -> Text? {
+  if first_repeat(@spoken.map(language => language.code)) is some(code) {
+    return "{code} is listed twice as spoken"
+  }
+
+  if first_repeat(@booths.map(booth => booth.language.code)) is some(code) {
+    return "there are two {code} booths"
+  }
+
+  idle = try @booths.first_where(booth => @spoken.all(language => language == booth.language))
+  "the {idle.language} booth has nothing to interpret, as no other language is spoken"
+}
+
+fn first_repeat(names: [Text]) -> Text? {
+  var seen = Set<Text>()
+  for name in names {
+    if not seen.add(unicode.name_key(name)) { return name }
+  }
+
+  none
+}
