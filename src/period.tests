@@ -1,4 +1,4 @@
-fn period(text: Str) -> Period { Period.read(text) else panic("not a period") }
+import ./fixtures { period }
 
 test "a period reads back from its text" (written: Period) {
   expect Period.read("{written}") == written
