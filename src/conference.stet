@@ -30,6 +30,10 @@ pub data Interpreter {
   away: List<Period> = [],
 }
 
+pub fn Interpreter.can_work(self, target: Language, when: Period) -> Bool {
+  @speaks.has(target) and not @away.any(absence => absence.overlaps(when))
+}
+
 // A booth serves the audience that listens in its language.
 pub data Booth { language: Language, people: Headcount }
 

@@ -1,5 +1,5 @@
 // Short ways for tests to write their inputs. A list of languages is written as in "en fr".
-import ./conference { Interpreter, Language, Price }
+import ./conference { Booth, Headcount, Interpreter, Language, Price, Session }
 import ./period { Period }
 import ./routes { Team }
 
@@ -15,4 +15,14 @@ pub fn person(name: Str, understands: Str, speaks: Str, day_fee: Price = 500) ->
 
 pub fn team(code: Str, take members: List<Interpreter>) -> Team {
   Team { language: language(code), members }
+}
+
+// A session on 8 March 2027, whose booths are all of one size.
+pub fn session(times: Str, spoken: Str, booths: Str, people: Headcount = 2) -> Session {
+  Session {
+    name: "Hearing",
+    when: period("2027-03-08 {times}"),
+    spoken: languages(spoken),
+    booths: languages(booths).map(code => Booth { language: code, people }),
+  }
 }

@@ -11,7 +11,7 @@ pub type Route =
   | uncovered
 
 // Someone in the room puts `source` into `target`.
-spec fn is_interpreted(teams: [Team], source: Language, target: Language) -> Bool {
+pub spec fn is_interpreted(teams: [Team], source: Language, target: Language) -> Bool {
   any team in teams {
     team.language == target and any member in team.members { member.understands.has(source) }
   }
