@@ -1,0 +1,178 @@
+// One day's teams while they're being chosen. It's a compact copy of the day, with numbers in place
+// of names, that's quick to change and to score.
+import ./conference { Interpreter, Language, Price, Session }
+import ./period { Period }
+
+pub type PersonId = Size  // A position in the list of interpreters.
+pub type BoothId = Size   // The booths are numbered through the day's sessions, in order.
+type LanguageId = Size
+
+// Lower is better, and each field outweighs all those after it.
+pub data Score { empty_booths: Int = 0, uncovered_pairs: Int = 0, cents: i128 = 0 }
+
+pub Score is Ordered
+
+fn Score.add(edit self, other: Score) {
+  @empty_booths += other.empty_booths
+  @uncovered_pairs += other.uncovered_pairs
+  @cents += other.cents
+}
+
+pub type DraftBooth {
+  pub readonly people: Int,
+  pub readonly candidates: List<PersonId>,  // They list the language, and aren't away.
+  pub readonly team: List<PersonId> = [],
+  when: Period,
+  room: Size,
+  language: LanguageId,
+  understood_by: List<Int>,  // For each language, how many of the team understand it.
+}
+
+// A session's booths are `first_booth..end_booth`. Its score has no fees, and is none when stale.
+type Room {
+  spoken: List<LanguageId>,
+  first_booth: BoothId,
+  end_booth: BoothId,
+  score: Score? = none,
+}
+
+pub type Person {
+  pub readonly booths: List<BoothId> = [],
+  fee_cents: Int,
+  understands: List<LanguageId>,
+}
+
+pub type Draft {
+  pub readonly booths: List<DraftBooth>,
+  pub readonly people: List<Person>,
+  rooms: List<Room>,
+  relay_cents: i128,
+  fees_cents: i128 = 0,
+}
+
+// The sessions are all on one day. Every booth starts empty.
+pub fn Draft.new(sessions: [Session], interpreters: [Interpreter], relay_cost: Price) -> Draft {
+  var languages = List<Language>()
+  for session in sessions {
+    for language in session.spoken { languages.push_unique(language) }
+    for booth in session.booths { languages.push_unique(booth.language) }
+  }
+
+  var booths = List<DraftBooth>(), rooms = List<Room>()
+  for room, session in sessions {
+    first_booth = booths.size
+    for booth in session.booths {
+      var candidates = List<PersonId>()
+      for id, person in interpreters {
+        if person.can_work(booth.language, session.when) { candidates.push(id) }
+      }
+
+      booths.push(DraftBooth {
+        people: booth.people,
+        candidates,
+        when: session.when,
+        room,
+        language: languages.find(booth.language) else panic("every booth's language was listed"),
+        understood_by: List.filled(languages.size, 0),
+      })
+    }
+
+    rooms.push(Room {
+      spoken: ids_of(session.spoken, languages),
+      first_booth,
+      end_booth: booths.size,
+    })
+  }
+
+  people = interpreters.map(person => Person {
+    fee_cents: person.day_fee.units,
+    understands: ids_of(person.understands, languages),
+  })
+
+  Draft { booths, people, rooms, relay_cents: relay_cost.units }
+}
+
+// Leaves out the languages that play no part in the day.
+fn ids_of(wanted: [Language], languages: [Language]) -> List<LanguageId> {
+  wanted.filter_map(language => languages.find(language))
+}
+
+// A booth that the person is in, and that keeps them out of this one. It may be this one.
+pub fn Draft.clash(self, person: PersonId, booth: BoothId) -> BoothId? {
+  @people[person].booths.first_where(other => @booths[other].when.overlaps(@booths[booth].when))
+}
+
+pub fn Draft.seat(edit self, person: PersonId, booth: BoothId) {
+  if @people[person].booths.is_empty() { @fees_cents += @people[person].fee_cents }
+  @people[person].booths.push(booth)
+  @booths[booth].team.push(person)
+  for language in @people[person].understands { @booths[booth].understood_by[language] += 1 }
+  @rooms[@booths[booth].room].score = none
+}
+
+pub fn Draft.unseat(edit self, person: PersonId, booth: BoothId) {
+  @people[person].booths.retain(other => other != booth)
+  if @people[person].booths.is_empty() { @fees_cents -= @people[person].fee_cents }
+  @booths[booth].team.retain(other => other != person)
+  for language in @people[person].understands { @booths[booth].understood_by[language] -= 1 }
+  @rooms[@booths[booth].room].score = none
+}
+
+pub fn Draft.score(edit self) -> Score {
+  var total = Score { cents: @fees_cents }
+  for room in 0..@rooms.size {
+    score = @rooms[room].score else @score_room(@rooms[room])
+    @rooms[room].score = score
+    total.add(score)
+  }
+
+  total
+}
+
+// Ranks the people who could join a booth, by the fees and that session's score if they did.
+pub fn Draft.score_with(edit self, person: PersonId, booth: BoothId) -> Score {
+  @seat(person, booth)
+  var score = @score_room(@rooms[@booths[booth].room])
+  score.cents += @fees_cents
+  @unseat(person, booth)
+  score
+}
+
+fn Draft.score_room(self, room: Room) -> Score {
+  booths = @booths[room.first_booth..room.end_booth]
+  var empty_booths = 0, uncovered_pairs = 0, relays = 0
+  for booth in booths {
+    if booth.team.is_empty() { empty_booths += 1 }
+    relays += booth.team.count(person => not @people[person].follows_floor(room, booth))
+    for source in room.spoken {
+      if source == booth.language or booth.understands(source) { continue }
+      if booths.any(pivot => pivot.understands(source) and booth.understands(pivot.language)) {
+        relays += 1
+      } else {
+        uncovered_pairs += 1
+      }
+    }
+  }
+
+  Score { empty_booths, uncovered_pairs, cents: @relay_cents * relays }
+}
+
+// Whether the person could follow anything in that booth, from the floor or by relay.
+pub fn Draft.has_work(self, person: PersonId, booth: BoothId) -> Bool {
+  target = @booths[booth]
+  room = @rooms[target.room]
+  @people[person].follows_floor(room, target)
+    or @booths[room.first_booth..room.end_booth].any(pivot => {
+      pivot.language != target.language
+        and @people[person].understands.has(pivot.language)
+        and room.spoken.any(source => source != target.language and pivot.understands(source))
+    })
+}
+
+fn Person.follows_floor(self, room: Room, booth: DraftBooth) -> Bool {
+  @understands.any(language => language != booth.language and room.spoken.has(language))
+}
+
+fn DraftBooth.understands(self, language: LanguageId) -> Bool { @understood_by[language] > 0 }
+
+pub fn DraftBooth.vacancies(self) -> Int { @people - @team.size }
