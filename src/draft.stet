@@ -169,6 +169,14 @@ pub fn Draft.has_work(self, person: PersonId, booth: BoothId) -> Bool {
     })
 }
 
+pub fn Draft.booth_with_idle_person(self) -> BoothId? {
+  for id, booth in @booths {
+    if booth.team.any(person => not @has_work(person, id)) { return id }
+  }
+
+  none
+}
+
 fn Person.follows_floor(self, room: Room, booth: DraftBooth) -> Bool {
   @understands.any(language => language != booth.language and room.spoken.has(language))
 }

@@ -1,0 +1,32 @@
+// Turns a conference into a plan. Fees are by the day and no session passes midnight, so each day
+// is a problem of its own.
+import ./conference { Conference, Price }
+import ./draft { Draft }
+import ./plan { Plan, StaffedSession, approve, belongs_to }
+import ./routes { Team }
+import ./search
+
+// `relay_cost` is the most that's worth paying to avoid one use of relay.
+pub fn staff(conference: Conference, relay_cost: Price) -> Plan {
+  claim belongs_to(conference, result.sessions)
+
+  approve(conference, propose(conference, relay_cost)) else panic("the chosen teams break a rule")
+}
+
+fn propose(conference: Conference, relay_cost: Price) -> List<StaffedSession> {
+  var proposal = conference.sessions.map(session => StaffedSession { session, teams: [] })
+  for date, sessions in conference.sessions.group_by(session => session.when.date) {
+    teams = search.choose_teams(Draft(sessions, conference.interpreters, relay_cost))
+    var booth_id = 0
+    for edit staffed in proposal {
+      if staffed.session.when.date != date { continue }
+      for booth in staffed.session.booths {
+        members = teams[booth_id].sorted().map(id => conference.interpreters[id])
+        staffed.teams.push(Team { language: booth.language, members })
+        booth_id += 1
+      }
+    }
+  }
+
+  proposal
+}

@@ -1,0 +1,54 @@
+import ./conference { Interpreter, Session }
+import ./fixtures { period, person, session }
+
+// The names in each booth, as in "Ana Blas | Chloé Didier".
+fn chosen(sessions: [Session], interpreters: [Interpreter], relay_cost: Price = 100) -> Text {
+  plan = staff(Conference { sessions, interpreters }, relay_cost)
+  teams = plan.sessions.flat_map(staffed => staffed.teams)
+  teams.map(team => team.members.map(member => member.name).join(" ")).join(" | ")
+}
+
+fn spanish_speakers() -> List<Interpreter> {
+  [
+    person("Ana", "en", "es", 700),
+    person("Blas", "en", "es", 500),
+    person("Carmen", "en", "es", 600),
+  ]
+}
+
+test "the cheapest people are hired" {
+  expect chosen([session("09:00-13:00", "en", "es")], spanish_speakers()) == "Blas Carmen"
+}
+
+test "covering a pair comes before any fee" {
+  people = spanish_speakers() + [person("Dorota", "pl", "es", 9000)]
+  expect chosen([session("09:00-13:00", "en pl", "es")], people) == "Blas Dorota"
+}
+
+test "someone who is away isn't hired" {
+  var people = spanish_speakers()
+  people[1].away = [period("2027-03-08 12:00-18:00")]
+  expect chosen([session("09:00-13:00", "en", "es")], people) == "Ana Carmen"
+}
+
+test "a seat isn't filled with someone who can't take a turn" {
+  people = [person("Ana", "en", "es"), person("Jun", "ja", "es", 1)]
+  expect chosen([session("09:00-13:00", "en", "es")], people) == ""
+}
+
+test "a booth that can't be filled is left empty" {
+  size = each(4, Int.max_value())
+  expect chosen([session("09:00-13:00", "en", "es", size)], spanish_speakers()) == ""
+}
+
+test "sessions keep their order when their days are mixed" {
+  next_day = Session { ..session("09:00-13:00", "en", "es", 1), when: period("2027-03-09") }
+  sessions = [session("09:00-13:00", "en", "es", 3), next_day, session("14:00-15:00", "en", "es")]
+  expect chosen(sessions, spanish_speakers()).starts_with("Ana Blas Carmen | Blas | ")
+}
+
+test "there may be no sessions, no booths or no people" {
+  expect chosen([], spanish_speakers()) == ""
+  expect chosen([session("09:00-13:00", "en", "")], spanish_speakers()) == ""
+  expect chosen([session("09:00-13:00", "en", "es fr")], []) == " | "
+}
