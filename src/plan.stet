@@ -50,7 +50,7 @@ spec fn has_no_double_booking(sessions: [StaffedSession]) -> Bool {
   }
 }
 
-fn StaffedSession.count_seats(self, name: Str) -> Int {
+pub fn StaffedSession.count_seats(self, name: Str) -> Int {
   @teams.sum(team => team.members.count(member => member.name == name))
 }
 
@@ -113,7 +113,7 @@ spec fn is_during(period: Period, date: time.Date, minute: Int) -> Bool {
   period.date == date and period.start <= minute < period.end
 }
 
-spec fn sits_in(staffed: StaffedSession, name: Str) -> Bool {
+pub spec fn sits_in(staffed: StaffedSession, name: Str) -> Bool {
   any team in staffed.teams {
     any member in team.members { member.name == name }
   }

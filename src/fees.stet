@@ -1,0 +1,32 @@
+// What a plan costs.
+import time
+import ./conference { Interpreter }
+import ./plan { Plan, sits_in }
+
+pub data Fee { days: Size, cents: i128 }
+
+pub fn fee_of(person: Interpreter, plan: Plan) -> Fee {
+  claim result.days == days_worked(person.name, plan).size
+  claim result.cents == result.days * person.day_fee.units
+
+  // Nobody works for nothing, and nobody is paid for staying at home.
+  claim (result.days > 0) == any staffed in plan.sessions { sits_in(staffed, person.name) }
+
+  days = days_worked(person.name, plan).size
+  Fee { days, cents: i128(person.day_fee.units) * days }
+}
+
+fn days_worked(name: Str, plan: Plan) -> Set<time.Date> {
+  claim every date: time.Date {
+    result.has(date) == any staffed in plan.sessions {
+      staffed.session.when.date == date and sits_in(staffed, name)
+    }
+  }
+
+  var days = Set<time.Date>()
+  for staffed in plan.sessions {
+    if staffed.count_seats(name) > 0 { days.add(staffed.session.when.date) }
+  }
+
+  days
+}
