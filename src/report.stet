@@ -1,0 +1,106 @@
+// Writes a plan out for the person who books the interpreters.
+import printf
+import unicode
+import ./conference { Interpreter, Language }
+import ./fees
+import ./plan { Plan, StaffedSession }
+import ./routes { Route, Team, count_able, count_able_by_relay, route }
+
+pub fn write(plan: Plan, interpreters: [Interpreter]) -> Text {
+  var sections = List<Text>()
+  for staffed in plan.sessions {
+    sections.push(heading("{staffed.session.name}, {staffed.session.when}"))
+    sections.push(booth_table(staffed))
+    sections.push(route_table(staffed))
+  }
+
+  sections.push(heading("Fees"))
+  sections.push(fee_table(plan, interpreters))
+  sections.push(summary(plan))
+  sections.join("\n")
+}
+
+fn heading(title: Str) -> Text { "== {printf.replace_control_chars(title)} ==\n" }
+
+fn booth_table(staffed: StaffedSession) -> Text {
+  var rows: List<List<Text>> = [["Booth", "Interpreter", "Works from"]]
+  for team in staffed.teams {
+    if team.members.is_empty() { rows.push(["{team.language}", "EMPTY"]) }
+    for member in team.members {
+      rows.push(["{team.language}", member.name, sources(member, team.language, staffed)])
+    }
+  }
+
+  unicode.format_table(rows, [])
+}
+
+// The languages that the person understands and can hear in this room.
+fn sources(person: Interpreter, target: Language, staffed: StaffedSession) -> Text {
+  spoken = staffed.session.spoken
+  from_floor = spoken.filter(source => source != target and person.understands.has(source))
+  from_booths = staffed.teams.filter(team => {
+    team.language != target
+      and not team.members.is_empty()
+      and not spoken.has(team.language)
+      and person.understands.has(team.language)
+  })
+
+  names =
+    from_floor.map(source => "{source}") + from_booths.map(team => "the {team.language} booth")
+  names.join(", ")
+}
+
+fn route_table(staffed: StaffedSession) -> Text {
+  var header: List<Text> = ["Spoken"]
+  header.extend(staffed.teams.map(team => "To {team.language}"))
+  var rows: List<List<Text>> = [header]
+  for source in staffed.session.spoken {
+    var row: List<Text> = ["{source}"]
+    row.extend(staffed.teams.map(team => route_cell(staffed.teams, source, team.language)))
+    rows.push(row)
+  }
+
+  unicode.format_table(rows, [])
+}
+
+fn route_cell(teams: [Team], source: Language, target: Language) -> Text {
+  match route(teams, source, target) {
+    :floor => "floor"
+    :direct => "direct{mark(count_able(teams, source, target))}"
+    :relay(pivot) => "via {pivot}{mark(count_able_by_relay(teams, source, pivot, target))}"
+    :uncovered => "UNCOVERED"
+  }
+}
+
+fn mark(people_able: Int) -> Str {
+  if people_able == 1 { "*" } else { "" }
+}
+
+fn fee_table(plan: Plan, interpreters: [Interpreter]) -> Text {
+  var rows: List<List<Text>> = [["Interpreter", "Days", "EUR"]], total_cents = i128(0)
+  for person in interpreters {
+    fee = fees.fee_of(person, plan)
+    if fee.days > 0 { rows.push([person.name, "{fee.days}", euros(fee.cents)]) }
+    total_cents += fee.cents
+  }
+
+  rows.push(["Total", "", euros(total_cents)])
+  unicode.format_table(rows, [:left, :right, :right])
+}
+
+fn euros(cents: i128) -> Text { "{cents / 100}.{Int(cents % 100).zero_pad(2)}" }
+
+fn summary(plan: Plan) -> Text {
+  var all = List<Route>()
+  for staffed in plan.sessions {
+    for source in staffed.session.spoken {
+      all.extend(staffed.teams.map(team => route(staffed.teams, source, team.language)))
+    }
+  }
+
+  direct = all.count(found => found is :direct)
+  relayed = all.count(found => found is :relay(_))
+  uncovered = all.count(found => found is :uncovered)
+  "Language pairs: {direct} direct, {relayed} by relay, {uncovered} uncovered.\n"
+    + "A * marks a path that depends on one person.\n"
+}
