@@ -3,6 +3,7 @@ import cli
 import io
 import system
 import ./conference { Price }
+import ./gaps
 import ./report
 import ./staffing
 
@@ -14,6 +15,7 @@ data Options {
 
 Options is cli.Cli { file as "FILE", relay_cost as "--relay-cost EUROS" }
 
+const exit_has_gaps = 1
 const exit_bad_input = 2
 const exit_output_lost = 3
 
@@ -32,6 +34,13 @@ fn main() -> u8 {
   plan = staffing.staff(input, options.relay_cost)
   io.write_stdout(report.write(plan, input.interpreters)) catch e {
     return report_error(exit_output_lost, "the output is incomplete: {e}")
+  }
+
+  if plan.sessions.any(staffed => not gaps.find(staffed).is_empty()) {
+    return report_error(
+      exit_has_gaps,
+      "the plan has gaps, which are on the lines that start with !",
+    )
   }
 
   0

@@ -37,6 +37,19 @@ test "someone who works only by relay is shown with the booth that they follow" 
   })
 }
 
+test "a plan with gaps is still printed, and exits with 1" with scenarios {
+  with_tool(() => {
+    result = run_command("-", input: hearing.replace(`"en", "people": 2`, `"en", "people": 4`))
+    expect result.exit_code == 1
+    expect result.stderr == "booths: the plan has gaps, which are on the lines that start with !\n"
+    expect result.stdout.contains("en     EMPTY\n")
+    expect result.stdout.contains("pl      direct*  UNCOVERED\n")
+    expect result.stdout.contains("! The en booth is empty: it needs 4")
+    expect result.stdout.contains("! pl to en is uncovered")
+    expect result.stdout.contains("2 direct, 0 by relay, 2 uncovered")
+  })
+}
+
 test "the largest fees add up exactly" with scenarios {
   with_tool(() => {
     largest = "92233720368547758.07"

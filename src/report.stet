@@ -3,6 +3,7 @@ import printf
 import unicode
 import ./conference { Interpreter, Language }
 import ./fees
+import ./gaps
 import ./plan { Plan, StaffedSession }
 import ./routes { Route, Team, count_able, count_able_by_relay, route }
 
@@ -12,6 +13,8 @@ pub fn write(plan: Plan, interpreters: [Interpreter]) -> Text {
     sections.push(heading("{staffed.session.name}, {staffed.session.when}"))
     sections.push(booth_table(staffed))
     sections.push(route_table(staffed))
+    problems = gap_list(staffed, interpreters)
+    if not problems.is_empty() { sections.push(problems) }
   }
 
   sections.push(heading("Fees"))
@@ -74,6 +77,11 @@ fn route_cell(teams: [Team], source: Language, target: Language) -> Text {
 
 fn mark(people_able: Int) -> Str {
   if people_able == 1 { "*" } else { "" }
+}
+
+fn gap_list(staffed: StaffedSession, interpreters: [Interpreter]) -> Text {
+  explanations = gaps.find(staffed).map(gap => gap.explain(staffed.session, interpreters))
+  explanations.map(line => "! {printf.replace_control_chars(line)}\n").join("")
 }
 
 fn fee_table(plan: Plan, interpreters: [Interpreter]) -> Text {
