@@ -25,7 +25,8 @@ pub type DraftBooth {
   when: Period,
   room: Size,
   language: LanguageId,
-  understood_by: List<Int>,  // For each language, how many of the team understand it.
+  understood_by: List<Int>,   // For each language, how many of the team understand it.
+  follows_floor: List<Bool>,  // For each person, whether they could work here without relay.
 }
 
 // A session's booths are `first_booth..end_booth`. Its score has no fees, and is none when stale.
@@ -74,6 +75,9 @@ pub fn Draft.new(sessions: [Session], interpreters: [Interpreter], relay_cost: P
         room,
         language: languages.find(booth.language) else panic("every booth's language was listed"),
         understood_by: List.filled(languages.size, 0),
+        follows_floor: interpreters.map(person => {
+          session.spoken.any(source => source != booth.language and person.understands.has(source))
+        }),
       })
     }
 
@@ -102,8 +106,14 @@ pub fn Draft.clash(self, person: PersonId, booth: BoothId) -> BoothId? {
   @people[person].booths.first_where(other => @booths[other].when.overlaps(@booths[booth].when))
 }
 
+// The booths of the same session, including this one.
+pub fn Draft.booths_beside(self, booth: BoothId) -> List<BoothId> {
+  room = @rooms[@booths[booth].room]
+  List.filled_by(room.end_booth - room.first_booth, at => room.first_booth + at)
+}
+
 pub fn Draft.seat(edit self, person: PersonId, booth: BoothId) {
-  if @people[person].booths.is_empty() { @fees_cents += @people[person].fee_cents }
+  @fees_cents += @extra_fee_cents(person)
   @people[person].booths.push(booth)
   @booths[booth].team.push(person)
   for language in @people[person].understands { @booths[booth].understood_by[language] += 1 }
@@ -112,7 +122,7 @@ pub fn Draft.seat(edit self, person: PersonId, booth: BoothId) {
 
 pub fn Draft.unseat(edit self, person: PersonId, booth: BoothId) {
   @people[person].booths.retain(other => other != booth)
-  if @people[person].booths.is_empty() { @fees_cents -= @people[person].fee_cents }
+  @fees_cents -= @extra_fee_cents(person)
   @booths[booth].team.retain(other => other != person)
   for language in @people[person].understands { @booths[booth].understood_by[language] -= 1 }
   @rooms[@booths[booth].room].score = none
@@ -129,44 +139,59 @@ pub fn Draft.score(edit self) -> Score {
   total
 }
 
-// Ranks the people who could join a booth, by the fees and that session's score if they did.
+// Ranks the people who could join a booth, by that session's score with them, and any new fee.
 pub fn Draft.score_with(edit self, person: PersonId, booth: BoothId) -> Score {
-  @seat(person, booth)
-  var score = @score_room(@rooms[@booths[booth].room])
-  score.cents += @fees_cents
-  @unseat(person, booth)
+  for language in @people[person].understands { @booths[booth].understood_by[language] += 1 }
+  var score = @score_paths(@rooms[@booths[booth].room])
+  for language in @people[person].understands { @booths[booth].understood_by[language] -= 1 }
+
+  if @needs_relay(person, booth) { score.cents += @relay_cents }
+  score.cents += @extra_fee_cents(person)
   score
 }
 
+// Someone who already has a seat today costs no more for another.
+fn Draft.extra_fee_cents(self, person: PersonId) -> Int {
+  if @people[person].booths.is_empty() { @people[person].fee_cents } else { 0 }
+}
+
 fn Draft.score_room(self, room: Room) -> Score {
+  var score = @score_paths(room)
+  for booth in room.first_booth..room.end_booth {
+    team = @booths[booth].team
+    if team.is_empty() { score.empty_booths += 1 }
+    score.cents += @relay_cents * team.count(person => @needs_relay(person, booth))
+  }
+
+  score
+}
+
+fn Draft.score_paths(self, room: Room) -> Score {
   booths = @booths[room.first_booth..room.end_booth]
-  var empty_booths = 0, uncovered_pairs = 0, relays = 0
+  var uncovered_pairs = 0, relayed_pairs = 0
   for booth in booths {
-    if booth.team.is_empty() { empty_booths += 1 }
-    relays += booth.team.count(person => not @people[person].follows_floor(room, booth))
     for source in room.spoken {
       if source == booth.language or booth.understands(source) { continue }
       if booths.any(pivot => pivot.understands(source) and booth.understands(pivot.language)) {
-        relays += 1
+        relayed_pairs += 1
       } else {
         uncovered_pairs += 1
       }
     }
   }
 
-  Score { empty_booths, uncovered_pairs, cents: @relay_cents * relays }
+  Score { uncovered_pairs, cents: @relay_cents * relayed_pairs }
 }
 
 // Whether the person could follow anything in that booth, from the floor or by relay.
 pub fn Draft.has_work(self, person: PersonId, booth: BoothId) -> Bool {
   target = @booths[booth]
   room = @rooms[target.room]
-  @people[person].follows_floor(room, target)
-    or @booths[room.first_booth..room.end_booth].any(pivot => {
-      pivot.language != target.language
-        and @people[person].understands.has(pivot.language)
-        and room.spoken.any(source => source != target.language and pivot.understands(source))
-    })
+  not @needs_relay(person, booth) or @booths[room.first_booth..room.end_booth].any(pivot => {
+    pivot.language != target.language
+      and @people[person].understands.has(pivot.language)
+      and room.spoken.any(source => source != target.language and pivot.understands(source))
+  })
 }
 
 pub fn Draft.booth_with_idle_person(self) -> BoothId? {
@@ -177,8 +202,8 @@ pub fn Draft.booth_with_idle_person(self) -> BoothId? {
   none
 }
 
-fn Person.follows_floor(self, room: Room, booth: DraftBooth) -> Bool {
-  @understands.any(language => language != booth.language and room.spoken.has(language))
+fn Draft.needs_relay(self, person: PersonId, booth: BoothId) -> Bool {
+  not @booths[booth].follows_floor[person]
 }
 
 fn DraftBooth.understands(self, language: LanguageId) -> Bool { @understood_by[language] > 0 }

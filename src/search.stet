@@ -1,23 +1,119 @@
-// Chooses the teams for one day.
+// Chooses the teams for one day, by late acceptance hill climbing. Each step disturbs a few seats
+// and repairs the damage. It's kept if the score is no worse than it is now, or than it was some
+// steps ago, which lets the search back out of a dead end. Scores are only ever compared, so gaps
+// and euros need no common scale.
+import parallel
 import random { Rng }
 import ./draft { BoothId, Draft, PersonId, Score }
 
-// Returns a team for each booth, which is full or empty.
-pub fn choose_teams(take draft: Draft) -> List<List<PersonId>> {
-  var search = Search { draft, rng: random.new(0) }
-  search.repair()
-  search.draft.booths.map(booth => booth.team)
+// On generated days of 6 to 120 booths, ten times the history and four times the patience saved
+// under 1% of the cost.
+const runs = 4
+const history_size = 500
+const patience_per_booth = 1000  // A run ends after this many steps per booth with no new best.
+
+data Outcome { score: Score, teams: List<List<PersonId>> }
+
+type Change = seated(PersonId, BoothId) | unseated(PersonId, BoothId)
+
+type Search {
+  draft: Draft,
+  rng: Rng,
+  fillable: List<BoothId>,     // The booths with enough candidates. The others stay empty.
+  changes: List<Change> = [],  // What this step has done so far.
 }
 
-type Search { draft: Draft, rng: Rng }
+// Returns a team for each booth, which is full or empty. The seeds are fixed, so the same input
+// always gives the same teams.
+pub fn choose_teams(draft: Draft) -> List<List<PersonId>> {
+  outcomes = parallel.filled_by(runs, seed => run(draft, seed))
+  best = outcomes.min_by(outcome => outcome.score) else panic("there's at least one run")
+  best.teams
+}
+
+fn run(take draft: Draft, seed: Int) -> Outcome {
+  var fillable = List<BoothId>()
+  for id, booth in draft.booths {
+    if booth.candidates.size >= booth.people { fillable.push(id) }
+  }
+
+  var search = Search { draft, rng: random.new(seed), fillable }
+  search.climb()
+}
+
+fn Search.climb(edit self) -> Outcome {
+  var best = @outcome(), current = best.score, history = List.filled(history_size, current)
+  var step = 0, last_gain = 0
+  while step - last_gain < patience_per_booth * @fillable.size {
+    @changes.clear()
+    @disturb()
+    @repair()
+
+    score = @draft.score()
+    slot = step % history_size
+    if score <= current or score < history[slot] { current = score } else { @undo() }
+    history[slot] = min(history[slot], current)
+    if current < best.score {
+      best = @outcome()
+      last_gain = step
+    }
+
+    step += 1
+  }
+
+  best
+}
+
+fn Search.outcome(edit self) -> Outcome {
+  Outcome { score: @draft.score(), teams: @draft.booths.map(booth => booth.team) }
+}
+
+// Makes one or more random changes, each near the one before it.
+fn Search.disturb(edit self) {
+  var booth = @pick(@fillable)
+  loop {
+    match @rng.below(8) {
+      0 => @empty(booth)
+      1 => @dismiss_one(booth)
+      else => if @force_someone_into(booth) is some(robbed) and @rng.chance(0.5) {
+        booth = robbed
+        continue
+      }
+    }
+
+    if @rng.chance(0.5) { return }
+    if @rng.chance(0.7) {
+      booth = @pick(@draft.booths_beside(booth).filter(id => @fillable.has(id)))
+    }
+  }
+}
+
+// Seats any candidate, however busy or expensive. Returns a booth that they had to leave.
+fn Search.force_someone_into(edit self, booth: BoothId) -> BoothId? {
+  person = @pick(@draft.booths[booth].candidates)
+  var robbed: BoothId? = none
+  while @draft.clash(person, booth) is some(other) {
+    @unseat(person, other)
+    robbed = other
+  }
+
+  if @draft.booths[booth].vacancies() == 0 { @dismiss_one(booth) }
+  @seat(person, booth)
+  robbed
+}
+
+// A fee is only saved once all of a person's seats are given up, so half the time they all are.
+fn Search.dismiss_one(edit self, booth: BoothId) {
+  person = @rng.choice(@draft.booths[booth].team) else return
+  @unseat(person, booth)
+  if @rng.chance(0.5) {
+    while @draft.people[person].booths.last() is some(other) { @unseat(person, other) }
+  }
+}
 
 // Fills the booths that can be filled, and empties the rest.
 fn Search.repair(edit self) {
-  var unfilled = List<BoothId>()
-  for id, booth in @draft.booths {
-    if booth.vacancies() > 0 { unfilled.push(id) }
-  }
-
+  var unfilled = @fillable.filter(booth => @draft.booths[booth].vacancies() > 0)
   @rng.shuffle(edit unfilled)
   for booth in unfilled { @fill_or_empty(booth) }
 
@@ -30,7 +126,7 @@ fn Search.fill_or_empty(edit self, booth: BoothId) {
   if free.size < @draft.booths[booth].vacancies() { return @empty(booth) }
 
   while @draft.booths[booth].vacancies() > 0 {
-    @draft.seat(free.swap_remove(@find_best(free, booth)), booth)
+    @seat(free.swap_remove(@find_best(free, booth)), booth)
   }
 }
 
@@ -41,6 +137,27 @@ fn Search.find_best(edit self, free: [PersonId], booth: BoothId) -> Size {
   ranks.find_min_by(rank => rank) else panic("there's someone for each vacancy")
 }
 
+fn Search.pick(edit self, ids: [Size]) -> Size { ids[@rng.below(ids.size)] }
+
 fn Search.empty(edit self, booth: BoothId) {
-  while @draft.booths[booth].team.last() is some(person) { @draft.unseat(person, booth) }
+  while @draft.booths[booth].team.last() is some(person) { @unseat(person, booth) }
+}
+
+fn Search.seat(edit self, person: PersonId, booth: BoothId) {
+  @draft.seat(person, booth)
+  @changes.push(:seated(person, booth))
+}
+
+fn Search.unseat(edit self, person: PersonId, booth: BoothId) {
+  @draft.unseat(person, booth)
+  @changes.push(:unseated(person, booth))
+}
+
+fn Search.undo(edit self) {
+  while @changes.pop() is some(change) {
+    match change {
+      :seated(person, booth) => @draft.unseat(person, booth)
+      :unseated(person, booth) => @draft.seat(person, booth)
+    }
+  }
 }

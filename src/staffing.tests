@@ -1,5 +1,6 @@
 import ./conference { Interpreter, Session }
 import ./fixtures { period, person, session }
+import ./model
 
 // The names in each booth, as in "Ana Blas | Chloé Didier".
 fn chosen(sessions: [Session], interpreters: [Interpreter], relay_cost: Price = 100) -> Text {
@@ -51,4 +52,38 @@ test "there may be no sessions, no booths or no people" {
   expect chosen([], spanish_speakers()) == ""
   expect chosen([session("09:00-13:00", "en", "")], spanish_speakers()) == ""
   expect chosen([session("09:00-13:00", "en", "es fr")], []) == " | "
+}
+
+test "someone is moved to make room, when the cheapest choice would leave a booth empty" {
+  people = [person("Ana", "en", "es fr", 100), person("Blas", "en", "es", 900)]
+  expect chosen([session("09:00-13:00", "en", "es fr", 1)], people) == "Blas | Ana"
+}
+
+test "one dearer person who can work all day beats two cheaper ones" {
+  sessions = [session("09:00-13:00", "en", "es", 1), session("15:00-18:00", "fr", "es", 1)]
+  people = [
+    person("Ana", "en", "es", 500),
+    person("Blas", "fr", "es", 500),
+    person("Carmen", "en fr", "es", 900),
+  ]
+  expect chosen(sessions, people) == "Carmen | Carmen"
+}
+
+fn is_best_possible(seed: Int) -> Bool {
+  conference = model.small_conference(seed)
+  relay_cost = Price.units([0, 150_00, 5000_00][seed.floor_mod(3)])
+  var day = List<model.Seating>()
+  for at, staffed in staff(conference, relay_cost).sessions {
+    for team in staffed.teams {
+      day.push(model.Seating { session: at, language: team.language, members: team.members })
+    }
+  }
+
+  model.badness(conference, day, relay_cost.units)
+    == model.least_badness(conference, [], relay_cost.units)
+}
+
+test "on a small day, no plan is better than the one that's chosen" (seed: Int) {
+  set_time_limit(120s)
+  expect is_best_possible(seed)
 }
