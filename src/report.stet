@@ -37,15 +37,17 @@ fn booth_table(staffed: StaffedSession) -> Text {
   unicode.format_table(rows, [])
 }
 
-// The languages that the person understands and can hear in this room.
+// The spoken languages that the person understands, and then any other booth that they could relay
+// from. A booth that's itself working only by relay is of no use to them.
 fn sources(person: Interpreter, target: Language, staffed: StaffedSession) -> Text {
   spoken = staffed.session.spoken
   from_floor = spoken.filter(source => source != target and person.understands.has(source))
+  missed = spoken.filter(source => source != target and not person.understands.has(source))
   from_booths = staffed.teams.filter(team => {
     team.language != target
-      and not team.members.is_empty()
       and not spoken.has(team.language)
       and person.understands.has(team.language)
+      and missed.any(source => count_able(staffed.teams, source, team.language) > 0)
   })
 
   names =
