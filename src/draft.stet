@@ -150,8 +150,16 @@ pub fn Draft.score_with(edit self, person: PersonId, booth: BoothId) -> Score {
   score
 }
 
+// What `score_with` would give for someone who understood everything and charged nothing.
+pub fn Draft.score_with_ideal_person(edit self, booth: BoothId) -> Score {
+  for edit count in @booths[booth].understood_by { count += 1 }
+  score = @score_paths(@rooms[@booths[booth].room])
+  for edit count in @booths[booth].understood_by { count -= 1 }
+  score
+}
+
 // Someone who already has a seat today costs no more for another.
-fn Draft.extra_fee_cents(self, person: PersonId) -> Int {
+pub fn Draft.extra_fee_cents(self, person: PersonId) -> Int {
   if @people[person].booths.is_empty() { @people[person].fee_cents } else { 0 }
 }
 

@@ -44,3 +44,14 @@ test "someone who needs relay has work only once the other booth has a team" {
   draft.seat(ana, 0)
   expect draft.has_work(blaise, 1)
 }
+
+test "nobody scores better than the ideal person, and asking changes nothing" {
+  var draft = empty_day()
+  draft.seat(ana, 0)
+  before = draft.score()
+  expect draft.score_with_ideal_person(1) == Score {}
+  expect draft.score_with(blaise, 1) == Score { cents: 700_00 }
+  draft.unseat(ana, 0)
+  draft.seat(ana, 0)
+  expect draft.score() == before
+}

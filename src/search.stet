@@ -130,11 +130,25 @@ fn Search.fill_or_empty(edit self, booth: BoothId) {
   }
 }
 
+fn Search.find_best(edit self, free: [PersonId], booth: BoothId) -> Size {
+  ideal = @draft.score_with_ideal_person(booth)
+  var best = 0, best_rank = @rank(free[0], booth)
+  for at in 1..free.size {
+    // Most people's fees rule them out, whatever they understand.
+    at_best = Score { ..ideal, cents: ideal.cents + @draft.extra_fee_cents(free[at]) }
+    if (false, at_best) >= best_rank { continue }
+
+    rank = @rank(free[at], booth)
+    if rank < best_rank { (best, best_rank) = (at, rank) }
+  }
+
+  best
+}
+
 // Someone with no work comes last, but isn't ruled out, as a booth that's filled later may give
 // them a relay.
-fn Search.find_best(edit self, free: [PersonId], booth: BoothId) -> Size {
-  ranks = free.map(person => (not @draft.has_work(person, booth), @draft.score_with(person, booth)))
-  ranks.find_min_by(rank => rank) else panic("there's someone for each vacancy")
+fn Search.rank(edit self, person: PersonId, booth: BoothId) -> (Bool, Score) {
+  (not @draft.has_work(person, booth), @draft.score_with(person, booth))
 }
 
 fn Search.pick(edit self, ids: [Size]) -> Size { ids[@rng.below(ids.size)] }
