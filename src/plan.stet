@@ -147,3 +147,20 @@ pub proof fn nobody_works_while_away(plan: Plan, date: time.Date, minute: Int) {
     }
   }
 }
+
+// This doesn't rely on `count_seats`, so it would catch a mistake in that.
+pub proof fn nobody_has_two_seats_in_one_session(plan: Plan) {
+  claim every staffed in plan.sessions {
+    every first_booth, first_team in staffed.teams {
+      every second_booth, second_team in staffed.teams {
+        every first_seat, first in first_team.members {
+          every second_seat, second in second_team.members {
+            if first.name == second.name {
+              first_booth == second_booth and first_seat == second_seat
+            }
+          }
+        }
+      }
+    }
+  }
+}
