@@ -19,3 +19,16 @@
 4. A booth has exactly the number of people that it requires, or is empty and reported.
 5. Everybody in a booth can take a turn, because they can follow something that's said in the room.
 6. Each person is paid their fee once for each day that they work.
+
+## Other rules that a user would notice
+- A person understands only what's in `understands`. Working into a language doesn't add it.
+- A session may start the minute that another ends, with the same people. No time is allowed for
+  breaks or for changing rooms, and there's no limit on a day's hours.
+- All times are local to the conference. A period ends by 24:00, so one that passes midnight has to
+  be given as two.
+- A language is any code or name, and its case is ignored. It's printed in lower case.
+- The input is refused if it has an unknown field, two interpreters whose names differ only in case
+  or outer spaces, a spoken language or a booth twice in a session, or a booth with no other spoken
+  language to interpret.
+- Where several relays would do, the table shows the one with the most people on its weaker leg.
+- The same input always gives the same plan.
