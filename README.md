@@ -79,9 +79,11 @@ pair in a session, and for each seat whose holder can work only by relay. It isn
 the cheapest teams, or a large amount for the least relay.
 
 The search is a heuristic, so there may be a cheaper plan, or one with fewer gaps, that it doesn't
-find. A gap that no choice of the available people could close is said to have "too few who work
-into" the language, or "no path". On four cores, a day of 12 sessions in three rooms with 120 people
-to choose from takes about 2 seconds, and 40 sessions in ten rooms with 600 people about a minute.
+find. But if a gap's reason says "too few who work into" a language, or "no path", then no choice of
+the available people could close it.
+
+On four cores, a day of 12 sessions in three rooms with 120 people to choose from takes about 2
+seconds, and one of 40 sessions in ten rooms with 600 people takes about a minute.
 
 ## What's proved and what's tested
 **Proved**
