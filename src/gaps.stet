@@ -1,9 +1,20 @@
 // What a plan leaves undone, and what the agency could do about it.
 import ./conference { Booth, Interpreter, Language, Session }
 import ./plan { StaffedSession }
-import ./routes { Team, route }
+import ./routes { Team, has_path, route }
 
 pub type Gap = empty_booth(Booth) | uncovered_pair(source: Language, target: Language)
+
+pub spec fn is_gap(gap: Gap, staffed: StaffedSession) -> Bool {
+  match gap {
+    :empty_booth(booth) => any at, team in staffed.teams {
+      team.members.is_empty() and staffed.session.booths.get(at) == booth
+    }
+    :uncovered_pair(source, target) => staffed.session.spoken.has(source)
+      and (any booth in staffed.session.booths { booth.language == target })
+      and not has_path(staffed.teams, source, target)
+  }
+}
 
 pub fn find(staffed: StaffedSession) -> List<Gap> {
   require staffed.teams.size == staffed.session.booths.size
@@ -18,6 +29,9 @@ pub fn find(staffed: StaffedSession) -> List<Gap> {
         == (route(staffed.teams, source, booth.language) is :uncovered)
     }
   }
+
+  // Nothing else is reported: no booth that has people in it, and no pair that nobody asked for.
+  claim every gap in result { is_gap(gap, staffed) }
 
   var gaps = List<Gap>()
   for at, booth in staffed.session.booths {

@@ -1,4 +1,4 @@
-import ./fixtures { person, session, team }
+import ./fixtures { language, person, session, team }
 
 fn explained(staffed: StaffedSession, interpreters: [Interpreter]) -> List<Text> {
   find(staffed).map(gap => gap.explain(staffed.session, interpreters))
@@ -24,4 +24,17 @@ test "an empty booth says whether there are enough people" {
   expect explained(staffed, [ana])[0] == "{empty} there are too few who work into es (1 available)."
   expect explained(staffed, [ana, person("Jun", "ja", "es")])[0]
     == "{empty} too few of the 2 available are free and can follow the session."
+}
+
+test "a full booth isn't reported, even beside an empty one or with a pair that it can't cover" {
+  staffed = StaffedSession {
+    session: session("09:00-13:00", "en pl", "es en", 1),
+    teams: [team("es", [person("Ana", "en", "es")]), team("en", [])],
+  }
+
+  expect find(staffed) == [
+    :uncovered_pair(language("pl"), language("es")),
+    :empty_booth(staffed.session.booths[1]),
+    :uncovered_pair(language("pl"), language("en")),
+  ]
 }

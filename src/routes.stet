@@ -17,12 +17,21 @@ pub spec fn is_interpreted(teams: [Team], source: Language, target: Language) ->
   }
 }
 
+// The audience hears `source` from the floor, directly or through one relay.
+pub spec fn has_path(teams: [Team], source: Language, target: Language) -> Bool {
+  source == target or is_interpreted(teams, source, target) or any team in teams {
+    is_interpreted(teams, source, team.language) and is_interpreted(teams, team.language, target)
+  }
+}
+
 pub fn route(teams: [Team], source: Language, target: Language) -> Route {
   claim (result is :floor) == (source == target)
   claim (result is :direct) == (source != target and is_interpreted(teams, source, target))
   claim if result is :relay(pivot) {
     is_interpreted(teams, source, pivot) and is_interpreted(teams, pivot, target)
   }
+
+  claim (result is :uncovered) == not has_path(teams, source, target)
 
   // No audience is told that it's uncovered when there's a language that it could relay through.
   claim if result is :uncovered {
