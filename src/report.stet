@@ -5,14 +5,16 @@ import ./conference { Interpreter, Language }
 import ./fees
 import ./gaps
 import ./plan { Plan, StaffedSession }
-import ./routes { Route, Team, count_able, count_able_by_relay, route }
+import ./routes {
+  Route, Team, count_able, count_able_by_relay, has_path, people_able, route, weaker_leg,
+}
 
 pub fn write(plan: Plan, interpreters: [Interpreter]) -> Text {
   var sections = List<Text>()
   for staffed in plan.sessions {
     sections.push(heading("{staffed.session.name}, {staffed.session.when}"))
     sections.push(booth_table(staffed))
-    sections.push(route_table(staffed))
+    sections.push(unicode.format_table(route_rows(staffed), []))
     problems = gap_list(staffed, interpreters)
     if not problems.is_empty() { sections.push(problems) }
   }
@@ -55,7 +57,17 @@ fn sources(person: Interpreter, target: Language, staffed: StaffedSession) -> Te
   names.join(", ")
 }
 
-fn route_table(staffed: StaffedSession) -> Text {
+// There's a row for each spoken language and a column for each booth, after their headings.
+fn route_rows(staffed: StaffedSession) -> List<List<Text>> {
+  claim result.size == 1 + staffed.session.spoken.size
+  claim every row in result { row.size == 1 + staffed.teams.size }
+  claim every column, team in staffed.teams { result[0][1 + column] == "To {team.language.code}" }
+  claim every row, source in staffed.session.spoken {
+    result[1 + row][0] == source.code and every column, team in staffed.teams {
+      shows_route(result[1 + row][1 + column], staffed.teams, source, team.language)
+    }
+  }
+
   var header: List<Text> = ["Spoken"]
   header.extend(staffed.teams.map(team => "To {team.language}"))
   var rows: List<List<Text>> = [header]
@@ -65,10 +77,30 @@ fn route_table(staffed: StaffedSession) -> Text {
     rows.push(row)
   }
 
-  unicode.format_table(rows, [])
+  rows
+}
+
+// A path has a * just when there's one person on it whom nobody can relieve.
+spec fn shows_route(cell: Text, teams: [Team], source: Language, target: Language) -> Bool {
+  if source == target { return cell == "floor" }
+  if not has_path(teams, source, target) { return cell == "UNCOVERED" }
+
+  direct = people_able(teams, source, target).size
+  if direct == 1 { return cell == "direct*" }
+  if direct > 1 { return cell == "direct" }
+
+  any team in teams {
+    turns = weaker_leg(teams, source, team.language, target)
+    turns > 0
+      and cell
+        == (if turns == 1 { "via {team.language.code}*" } else { "via {team.language.code}" })
+      and every other: Language { weaker_leg(teams, source, other, target) <= turns }
+  }
 }
 
 fn route_cell(teams: [Team], source: Language, target: Language) -> Text {
+  claim shows_route(result, teams, source, target)
+
   match route(teams, source, target) {
     :floor => "floor"
     :direct => "direct{mark(count_able(teams, source, target))}"

@@ -24,6 +24,19 @@ pub spec fn has_path(teams: [Team], source: Language, target: Language) -> Bool 
   }
 }
 
+// Everyone in the `target` booth who understands `source`.
+pub spec fn people_able(teams: [Team], source: Language, target: Language) -> [Interpreter] {
+  teams
+    .filter(team => team.language == target)
+    .flat_map(team => team.members)
+    .filter(member => member.understands.has(source))
+}
+
+// The number of people on the weaker leg of a relay.
+pub spec fn weaker_leg(teams: [Team], source: Language, pivot: Language, target: Language) -> Int {
+  min(people_able(teams, source, pivot).size, people_able(teams, pivot, target).size)
+}
+
 pub fn route(teams: [Team], source: Language, target: Language) -> Route {
   claim (result is :floor) == (source == target)
   claim (result is :direct) == (source != target and is_interpreted(teams, source, target))
@@ -40,10 +53,16 @@ pub fn route(teams: [Team], source: Language, target: Language) -> Route {
     }
   }
 
+  // Of several relays, the best is the one that leaves the most people to take turns.
+  claim if result is :relay(pivot) {
+    every other: Language {
+      weaker_leg(teams, source, other, target) <= weaker_leg(teams, source, pivot, target)
+    }
+  }
+
   if source == target { return :floor }
   if count_able(teams, source, target) > 0 { return :direct }
 
-  // Of several relays, the best is the one that leaves the most people to take turns.
   pivot = teams
       .filter_map(team => if count_able_by_relay(teams, source, team.language, target) > 0 {
         team.language
@@ -57,7 +76,7 @@ pub fn route(teams: [Team], source: Language, target: Language) -> Route {
 
 // How many people can take turns at putting `source` straight into `target`.
 pub fn count_able(teams: [Team], source: Language, target: Language) -> Int {
-  claim result >= 0
+  claim result == people_able(teams, source, target).size
   claim (result > 0) == is_interpreted(teams, source, target)
 
   teams.sum(team => if team.language == target {
@@ -74,5 +93,7 @@ pub fn count_able_by_relay(
   pivot: Language,
   target: Language,
 ) -> Int {
+  claim result == weaker_leg(teams, source, pivot, target)
+
   min(count_able(teams, source, pivot), count_able(teams, pivot, target))
 }

@@ -32,3 +32,19 @@ test "a relay goes through the booth where more people can take turns" {
   ]
   expect route(teams, language("pl"), language("fr")) == :relay(language("en"))
 }
+
+test "a relay is judged by its weaker leg, whichever leg that is" {
+  // Through Spanish the legs have 3 and 1 people, through German 1 and 3, and through English 2
+  // and 2.
+  teams = [
+    team("es", ["Ana", "Blas", "Carmen"].map(name => person(name, "pl", "es"))),
+    team("de", [person("Dirk", "pl", "de")]),
+    team("en", ["Eve", "Finn"].map(name => person(name, "pl", "en"))),
+    team("fr", [
+      person("Guy", "de es", "fr"),
+      person("Ida", "de en", "fr"),
+      person("Luc", "de en", "fr"),
+    ]),
+  ]
+  expect route(teams, language("pl"), language("fr")) == :relay(language("en"))
+}
