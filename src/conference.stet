@@ -45,9 +45,24 @@ Conference is Json
 
 pub data InvalidInput { message: Text }
 
+// No two people have the same name, even if one is typed in another case or with outer spaces.
+pub spec fn has_distinct_names(interpreters: [Interpreter]) -> Bool {
+  interpreters.all_distinct(person => unicode.name_key(person.name))
+}
+
 // Reads a conference from JSON. An unknown field is refused, since a misspelled "away" would
 // otherwise book someone who can't come.
 pub fn parse(source: [u8]) -> Conference {
+  claim if succeeds { has_distinct_names(result.interpreters) }
+
+  // A language has one booth, so the people who work into it are all in one team.
+  claim if succeeds {
+    every session in result.sessions {
+      session.booths.all_distinct(booth => booth.language)
+        and session.spoken.all_distinct(language => language)
+    }
+  }
+
   conference = json.decode_strict<Conference>(source) catch e {
     fail InvalidInput { message: "{e}" }
   }
@@ -80,6 +95,8 @@ fn Session.mistake(self) -> Text? {
 }
 
 fn first_repeat(names: [Text]) -> Text? {
+  claim (result is none) == names.all_distinct(name => unicode.name_key(name))
+
   var seen = Set<Text>()
   for name in names {
     if not seen.add(unicode.name_key(name)) { return name }

@@ -44,6 +44,37 @@ test "a person can't be listed twice" {
   expect complaint("Luc", "INÉS") == "two interpreters are named INÉS"
 }
 
+test "a name is the same in any case, with outer spaces, or with its accent typed separately" {
+  spelling = each("Inés", "inés", " Inés", "Inés ", `Inés\u00a0`, `Ine\u0301s`)
+  expect complaint("Luc", spelling).starts_with("two interpreters are named ")
+}
+
+test "names that are only alike are different people" {
+  expect complaint("Luc", each("Ines", "Inés M.", "Iné")) == "accepted"
+}
+
+// Each is a way to type one of three names.
+table Spelling | typed: Str | person: Int {
+  ana          | "Ana"      | 0
+  loud_ana     | "ANA"      | 0
+  blas         | "Blas"     | 1
+  spaced_blas  | " blas "   | 1
+  carmen       | "Carmen"   | 2
+}
+
+test "a list of people is refused just when someone is in it twice" (spellings: List<Spelling>) {
+  people = spellings.map(spelling => {
+    `{"understands": [], "speaks": [], "day_fee": 1, "name": "` + spelling.typed + `"}`
+  })
+
+  source = `{"sessions": [], "interpreters": [` + people.join(",") + "]}"
+  if Set.of(spellings.map(spelling => spelling.person)).size == spellings.size {
+    expect parse(source).interpreters.size == spellings.size
+  } else {
+    expect parse(source) fails InvalidInput { .. }
+  }
+}
+
 test "a session that makes no sense is refused by name" {
   session = "Hearing (2027-03-08 09:30-13:00)"
   expect complaint(`"EN"`, `"FR"`) == "{session}: fr is listed twice as spoken"

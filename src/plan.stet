@@ -1,7 +1,8 @@
 // The rules that every plan follows. Only `approve` can make a Plan, so the search that proposes
 // the teams doesn't have to be trusted.
 import time
-import ./conference { Booth, Conference, Interpreter, Language, Session }
+import unicode
+import ./conference { Booth, Conference, Interpreter, Language, Session, has_distinct_names }
 import ./period { Period }
 import ./routes { Team, count_able, is_interpreted }
 
@@ -160,6 +161,20 @@ pub proof fn nobody_has_two_seats_in_one_session(plan: Plan) {
             }
           }
         }
+      }
+    }
+  }
+}
+
+// The rules above compare names exactly. That's enough, as nobody is seated under two spellings of
+// a name, and no two people are seated under one.
+pub proof fn a_name_stands_for_one_person(conference: Conference, plan: Plan, person: Interpreter) {
+  require has_distinct_names(conference.interpreters), conference.interpreters.has(person)
+  require belongs_to(conference, plan.sessions)
+  claim every staffed in plan.sessions {
+    every team in staffed.teams {
+      every member in team.members {
+        if unicode.name_key(member.name) == unicode.name_key(person.name) { member == person }
       }
     }
   }

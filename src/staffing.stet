@@ -1,6 +1,6 @@
 // Turns a conference into a plan. Fees are by the day and no session passes midnight, so each day
 // is a problem of its own.
-import ./conference { Conference, Price }
+import ./conference { Conference, Price, has_distinct_names }
 import ./draft { Draft }
 import ./plan { Plan, StaffedSession, approve, belongs_to }
 import ./routes { Team }
@@ -8,6 +8,8 @@ import ./search
 
 // `relay_cost` is the most that's worth paying to avoid one use of relay.
 pub fn staff(conference: Conference, relay_cost: Price) -> Plan {
+  // The rules of a plan and its fees tell people apart by name.
+  proved require has_distinct_names(conference.interpreters)
   claim belongs_to(conference, result.sessions)
 
   approve(conference, propose(conference, relay_cost)) else panic("the chosen teams break a rule")
