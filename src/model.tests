@@ -1,8 +1,10 @@
-// A slow and obvious planner, which tries every way to seat the people of one day. It's written
+// A slow and obvious planner, which tries every way to seat a conference's people. It's written
 // from the rules in NOTES.md, and calls none of the program's code.
 import random
+import time
 import ./conference { Conference, Interpreter, Language, Price, Session }
 import ./fixtures { period, person, session }
+import ./period as periods { Period }
 
 // The people in the booth of one language, in one session.
 pub data Seating { session: Size, language: Language, members: List<Interpreter> }
@@ -10,8 +12,8 @@ pub data Seating { session: Size, language: Language, members: List<Interpreter>
 // Empty booths, uncovered pairs, and cents.
 pub type Badness = (Int, Int, Int)
 
-fn is_direct(day: [Seating], at: Size, source: Language, target: Language) -> Bool {
-  day.any(booth => {
+fn is_direct(seatings: [Seating], at: Size, source: Language, target: Language) -> Bool {
+  seatings.any(booth => {
     booth.session == at
       and booth.language == target
       and booth.members.any(member => member.understands.has(source))
@@ -19,11 +21,11 @@ fn is_direct(day: [Seating], at: Size, source: Language, target: Language) -> Bo
 }
 
 // Returns none if somebody has no work.
-pub fn badness(conference: Conference, day: [Seating], relay_cents: Int) -> Badness? {
+pub fn badness(conference: Conference, seatings: [Seating], relay_cents: Int) -> Badness? {
   var uncovered = 0, relays = 0
-  for booth in day {
+  for booth in seatings {
     sources = conference.sessions[booth.session].spoken.filter(source => source != booth.language)
-    others = day.filter_map(other => {
+    others = seatings.filter_map(other => {
       if other.session == booth.session and other.language != booth.language {
         other.language
       } else {
@@ -35,48 +37,61 @@ pub fn badness(conference: Conference, day: [Seating], relay_cents: Int) -> Badn
       booth.members.map(member => sources.any(source => member.understands.has(source)))
     relays += has_work.count(directly => not directly)
     for source in sources {
-      pivots = others.filter(pivot => is_direct(day, booth.session, source, pivot))
+      pivots = others.filter(pivot => is_direct(seatings, booth.session, source, pivot))
       for at, member in booth.members {
         if pivots.any(pivot => member.understands.has(pivot)) { has_work[at] = true }
       }
 
-      if is_direct(day, booth.session, source, booth.language) { continue }
-      is_relayed = pivots.any(pivot => is_direct(day, booth.session, pivot, booth.language))
+      if is_direct(seatings, booth.session, source, booth.language) { continue }
+      is_relayed = pivots.any(pivot => is_direct(seatings, booth.session, pivot, booth.language))
       if is_relayed { relays += 1 } else { uncovered += 1 }
     }
 
     if has_work.has(false) { return none }
   }
 
-  hired = conference.interpreters.filter(one => day.any(booth => booth.members.has(one)))
-  cents = hired.sum(one => one.day_fee.units) + relays * relay_cents
-  (day.count(booth => booth.members.is_empty()), uncovered, cents)
+  fees =
+    conference.interpreters.sum(one => one.day_fee.units * days_worked(conference, seatings, one))
+  (seatings.count(booth => booth.members.is_empty()), uncovered, fees + relays * relay_cents)
 }
 
-// The least badness of any day that begins with these booths.
-pub fn least_badness(conference: Conference, day: [Seating], relay_cents: Int) -> Badness? {
+pub fn days_worked(conference: Conference, seatings: [Seating], one: Interpreter) -> Int {
+  var dates = List<time.Date>()
+  for booth in seatings {
+    if booth.members.has(one) {
+      dates.push_unique(conference.sessions[booth.session].when.date)
+    }
+  }
+
+  dates.size
+}
+
+pub fn are_apart(first: Period, second: Period) -> Bool {
+  first.date != second.date or first.end <= second.start or second.end <= first.start
+}
+
+// The least badness of any plan that begins with these booths.
+pub fn least_badness(conference: Conference, seatings: [Seating], relay_cents: Int) -> Badness? {
   for at, meeting in conference.sessions {
-    booth = meeting.booths.get(day.count(done => done.session == at)) else continue
+    booth = meeting.booths.get(seatings.count(done => done.session == at)) else continue
     able = conference.interpreters.filter(one => {
-      busy = day
+      busy = seatings
         .filter(done => done.members.has(one))
         .map(done => conference.sessions[done.session].when)
       one.speaks.has(booth.language)
-        and (busy + one.away).all(
-          other => other.end <= meeting.when.start or meeting.when.end <= other.start
-        )
+        and (busy + one.away).all(other => are_apart(other, meeting.when))
     })
 
     teams = subsets(able).filter(members => members.size == 0 or members.size == booth.people)
     return teams
       .filter_map(members => {
         next = Seating { session: at, language: booth.language, members }
-        least_badness(conference, day + [next], relay_cents)
+        least_badness(conference, seatings + [next], relay_cents)
       })
       .min()
   }
 
-  badness(conference, day, relay_cents)
+  badness(conference, seatings, relay_cents)
 }
 
 fn subsets(people: [Interpreter]) -> List<List<Interpreter>> {
@@ -85,18 +100,16 @@ fn subsets(people: [Interpreter]) -> List<List<Interpreter>> {
   all
 }
 
-// One day with up to five booths and ten people, who are often in short supply.
+// Up to five booths and ten people, who are often in short supply. Half the time it has one date,
+// and otherwise up to three, in any order.
 pub fn small_conference(seed: Int) -> Conference {
   var rng = random.new(seed), sessions = List<Session>(), interpreters = List<Interpreter>()
-  times = ["09:00-11:00", "10:00-12:00", "11:00-13:00"]
+  dates = ["2027-03-08", "2027-03-09", "2028-03-08"].first_items([1, 1, 2, 3][rng.below(4)])
   var booths_left = rng.between(2, 5)
   while booths_left > 0 {
     booths = rng.between(1, min(booths_left, 4))
     booths_left -= booths
-    spoken = some_languages(edit rng, rng.between(2, 4))
-    var meeting = session(times[rng.below(3)], spoken, some_languages(edit rng, booths))
-    for edit booth in meeting.booths { booth.people = [1, 1, 2, 2, 3][rng.below(5)] }
-    sessions.push(meeting)
+    sessions.push(some_session(edit rng, dates, booths))
   }
 
   for number in 0..rng.between(5, 10) {
@@ -104,13 +117,29 @@ pub fn small_conference(seed: Int) -> Conference {
     speaks = some_languages(edit rng, rng.between(2, 3))
     var one = person("P{number}", understands, speaks)
     one.day_fee = Price.units(rng.below(10) * 100_00)
-    if rng.chance(0.15) { one.away.push(period("2027-03-08 {times[rng.below(3)]}")) }
+    while rng.chance(0.15) { one.away.push(some_period(edit rng, dates)) }
     interpreters.push(one)
   }
 
   Conference { sessions, interpreters }
 }
 
-fn some_languages(edit rng: random.Rng, count: Size) -> Text {
-  rng.sample(["es", "en", "fr", "pl"], count).join(" ")
+fn some_session(edit rng: random.Rng, dates: [Str], booth_count: Size) -> Session {
+  // An input is refused if it has a booth for the only spoken language.
+  spoken = some_languages(edit rng, rng.between(if booth_count == codes.size { 2 } else { 1 }, 4))
+  booths = rng.sample(codes.filter(code => code != spoken), booth_count).join(" ")
+  var meeting = session("09:00-11:00", spoken, booths)
+  meeting.when = some_period(edit rng, dates)
+  for edit booth in meeting.booths { booth.people = [1, 1, 2, 2, 3][rng.below(5)] }
+  meeting
 }
+
+fn some_period(edit rng: random.Rng, dates: [Str]) -> Period {
+  date = dates[rng.below(dates.size)]
+  times = ["09:00-11:00", "10:00-12:00", "11:00-13:00"][rng.below(3)]
+  if rng.chance(0.1) { period(date) } else { period("{date} {times}") }
+}
+
+const codes = ["es", "en", "fr", "pl"]
+
+fn some_languages(edit rng: random.Rng, count: Size) -> Text { rng.sample(codes, count).join(" ") }

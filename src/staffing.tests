@@ -72,18 +72,18 @@ test "one dearer person who can work all day beats two cheaper ones" {
 fn is_best_possible(seed: Int) -> Bool {
   conference = model.small_conference(seed)
   relay_cost = Price.units([0, 150_00, 5000_00][seed.floor_mod(3)])
-  var day = List<model.Seating>()
+  var seatings = List<model.Seating>()
   for at, staffed in staff(conference, relay_cost).sessions {
     for team in staffed.teams {
-      day.push(model.Seating { session: at, language: team.language, members: team.members })
+      seatings.push(model.Seating { session: at, language: team.language, members: team.members })
     }
   }
 
-  model.badness(conference, day, relay_cost.units)
+  model.badness(conference, seatings, relay_cost.units)
     == model.least_badness(conference, [], relay_cost.units)
 }
 
-test "on a small day, no plan is better than the one that's chosen" (seed: Int) {
+test "for a small conference, no plan is better than the one that's chosen" (seed: Int) {
   set_time_limit(120s)
   expect is_best_possible(seed)
 }
