@@ -4,11 +4,9 @@
 Six languages are spoken in each of three rooms. The input hides a crew that can fill every booth
 with no relay, so we know how good a plan can be.
 """
-import json
-import os
 import random
-import re
-import subprocess
+
+import printed
 
 LANGUAGES = ["es", "en", "fr", "de", "it", "pl"]
 ROOMS = 3
@@ -45,63 +43,13 @@ def make_dearer_people(count):
              "day_fee": CREW_FEE + rng.randrange(50, 400)} for _ in range(count)]
 
 
-def rows(table):
-    return [re.split(r"  +", line) for line in table.splitlines()[1:]]
-
-
-def check_session(booth_table, route_table, people):
-    """Returns the names in the booths, and the number of relayed pairs."""
-    teams = {language: [] for language in LANGUAGES}
-    for language, name, _ in rows(booth_table):
-        assert language in people[name]["speaks"], (name, language)
-        teams[language].append(name)
-    assert all(len(team) == BOOTH_SIZE for team in teams.values()), teams
-
-    def able(source, target):
-        return sum(source in people[name]["understands"] for name in teams[target])
-
-    relayed = 0
-    assert [row[0] for row in rows(route_table)] == LANGUAGES
-    for source, *cells in rows(route_table):
-        assert len(cells) == len(LANGUAGES)
-        for target, cell in zip(LANGUAGES, cells):
-            if source == target:
-                assert cell == "floor"
-                continue
-            if cell.startswith("via "):
-                pivot = cell[4:].rstrip("*")
-                count = min(able(source, pivot), able(pivot, target))
-                relayed += 1
-            else:
-                assert cell.rstrip("*") == "direct", cell
-                count = able(source, target)
-            assert count > 0 and cell.endswith("*") == (count == 1), (source, target, cell)
-    return [name for team in teams.values() for name in team], relayed
-
-
 def check_plan(days, interpreters):
     rng.shuffle(interpreters)
-    people = {f"P{at}": {"name": f"P{at}", **person} for at, person in enumerate(interpreters)}
-    sessions = make_sessions(days)
-    source = json.dumps({"sessions": sessions, "interpreters": list(people.values())})
-    output = subprocess.run([os.environ["PROGRAM"], "-"], input=source, encoding="utf-8",
-                            stdout=subprocess.PIPE, check=True).stdout
-    blocks = output.split("\n\n")
-
-    booked, days_worked, relayed = set(), set(), 0
-    for at, session in enumerate(sessions):
-        heading, booth_table, route_table = blocks[3 * at:3 * at + 3]
-        assert heading == f"== {session['name']}, {session['when']} ==", heading
-        names, relayed_here = check_session(booth_table, route_table, people)
-        relayed += relayed_here
-        for name in names:
-            assert (name, session["when"]) not in booked, f"{name} is booked twice"
-            booked.add((name, session["when"]))
-            days_worked.add((name, session["when"].split()[0]))
-
-    fees = sum(people[name]["day_fee"] for name, _ in days_worked)
-    assert rows(blocks[-2])[-1] == ["Total", f"{fees}.00"]
-    assert f" {relayed} by relay, 0 uncovered" in blocks[-1]
+    people = [{"name": f"P{at}", **person} for at, person in enumerate(interpreters)]
+    conference = {"sessions": make_sessions(days), "interpreters": people}
+    result = printed.run(conference)
+    fees, relayed = printed.check(conference, result)
+    assert result.returncode == 0, "the plan has gaps"
 
     least = days * ROOMS * len(LANGUAGES) * BOOTH_SIZE * CREW_FEE
     cost = fees + 100 * relayed

@@ -1,0 +1,170 @@
+"""Runs the built program, $PROGRAM, and checks every line that it prints, and its exit code.
+
+Only the names in the booths are taken from the output. The rest is worked out again from the input,
+by the rules in README.md and NOTES.md.
+"""
+import json
+import os
+import re
+import subprocess
+from collections import Counter
+from decimal import Decimal
+from itertools import combinations
+
+
+def run(conference, *options):
+    return subprocess.run([os.environ["PROGRAM"], *options, "-"], input=json.dumps(conference),
+                          encoding="utf-8", capture_output=True)
+
+
+def expect(found, wanted):
+    assert found == wanted, f"found {found!r}, but wanted {wanted!r}"
+
+
+def rows(table):
+    return [re.split(r"  +", line) for line in table.splitlines()]
+
+
+def date_of(when):
+    return when[:10]
+
+
+def overlap(first, second):
+    (start, end), (other_start, other_end) = (
+        (when[11:] or "00:00-24:00").split("-") for when in (first, second))
+    return date_of(first) == date_of(second) and start < other_end and other_start < end
+
+
+def is_available(person, language, session):
+    return language in person["speaks"] and not any(
+        overlap(absence, session["when"]) for absence in person.get("away", []))
+
+
+def able(teams, source, target):
+    return sum(source in person["understands"] for person in teams[target])
+
+
+def weaker_legs(teams, source, target):
+    return {pivot: min(able(teams, source, pivot), able(teams, pivot, target)) for pivot in teams}
+
+
+def has_path(teams, source, target):
+    return (source == target or able(teams, source, target) > 0
+            or any(weaker_legs(teams, source, target).values()))
+
+
+def works_from(person, target, session, teams):
+    sources = [source for source in session["spoken"] if source != target]
+    missed = [source for source in sources if source not in person["understands"]]
+    return [source for source in sources if source not in missed] + [
+        f"the {pivot} booth" for pivot in teams
+        if pivot in person["understands"] and pivot != target and pivot not in sources
+        and any(able(teams, source, pivot) for source in missed)]
+
+
+def check_booths(table, session, people):
+    """Returns the people in each booth, by its language."""
+    teams = {booth["language"]: [] for booth in session["booths"]}
+    for language, name, *_ in rows(table)[1:]:
+        if name != "EMPTY":
+            teams[language].append(people[name])
+
+    wanted = [["Booth", "Interpreter", "Works from"]]
+    for booth in session["booths"]:
+        language = booth["language"]
+        if teams[language]:
+            expect(len(teams[language]), booth["people"])
+        else:
+            wanted.append([language, "EMPTY"])
+        for person in teams[language]:
+            assert is_available(person, language, session), f"{person['name']} can't work here"
+            sources = works_from(person, language, session, teams)
+            assert sources, f"{person['name']} can't take a turn"
+            wanted.append([language, person["name"], ", ".join(sources)])
+    expect(rows(table), wanted)
+    return teams
+
+
+def allowed_cells(teams, source, target):
+    """There's more than one only if relays tie."""
+    if source == target:
+        return ["floor"]
+    if count := able(teams, source, target):
+        return ["direct*" if count == 1 else "direct"]
+    legs = weaker_legs(teams, source, target)
+    if best := max(legs.values()):
+        return [f"via {pivot}{'*' if best == 1 else ''}" for pivot in legs if legs[pivot] == best]
+    return ["UNCOVERED"]
+
+
+def check_paths(table, session, teams):
+    """Returns the cells."""
+    header, *body = rows(table)
+    expect(header, ["Spoken"] + [f"To {target}" for target in teams])
+    expect([row[0] for row in body], session["spoken"])
+    for source, *cells in body:
+        expect(len(cells), len(teams))
+        for target, cell in zip(teams, cells):
+            assert cell in allowed_cells(teams, source, target), (source, target, cell)
+    return [cell for row in body for cell in row[1:]]
+
+
+def gap_lines(session, teams, people):
+    everyone = {language: [one for one in people.values() if is_available(one, language, session)]
+                for language in teams}
+    for booth in session["booths"]:
+        target, needed = booth["language"], booth["people"]
+        count = len(everyone[target])
+        if not teams[target]:
+            reason = (f"there are too few who work into {target} ({count} available)"
+                      if count < needed else
+                      f"too few of the {count} available are free and can follow the session")
+            yield f"! The {target} booth is empty: it needs {needed}, and {reason}."
+        for source in session["spoken"]:
+            if not has_path(teams, source, target):
+                reason = ("some available people have a path, but they couldn't be seated"
+                          if has_path(everyone, source, target) else
+                          "the available people have no path with at most one relay")
+                yield f"! {source} to {target} is uncovered: {reason}."
+
+
+def check_fees(table, seats, people):
+    """Returns the total."""
+    wanted, total = [["Interpreter", "Days", "EUR"]], 0
+    for name, person in people.items():
+        if days := len({date_of(when) for holder, when in seats if holder == name}):
+            fee = days * Decimal(str(person["day_fee"]))
+            wanted.append([name, str(days), f"{fee:.2f}"])
+            total += fee
+    expect(rows(table), wanted + [["Total", f"{total:.2f}"]])
+    return total
+
+
+def check(conference, result):
+    """Returns the total of the fees, and the number of relayed pairs."""
+    assert result.stdout, result.stderr
+    people = {person["name"]: person for person in conference["interpreters"]}
+    blocks = iter(result.stdout.split("\n\n"))
+    seats, cells = [], []
+    for session in conference["sessions"]:
+        expect(next(blocks), f"== {session['name']}, {session['when']} ==")
+        teams = check_booths(next(blocks), session, people)
+        cells += check_paths(next(blocks), session, teams)
+        if gaps := list(gap_lines(session, teams, people)):
+            expect(next(blocks).splitlines(), gaps)
+        seats += [(person["name"], session["when"]) for team in teams.values() for person in team]
+
+    for (name, when), (other_name, other_when) in combinations(seats, 2):
+        assert name != other_name or not overlap(when, other_when), f"{name} is booked twice"
+
+    expect(next(blocks), "== Fees ==")
+    total = check_fees(next(blocks), seats, people)
+    kinds = Counter(cell.split()[0].rstrip("*") for cell in cells)
+    expect(list(blocks), [
+        f"Language pairs: {kinds['direct']} direct, {kinds['via']} by relay, "
+        f"{kinds['UNCOVERED']} uncovered.\nA * marks a path that depends on one person.\n"])
+
+    has_gaps = any(line.startswith("!") for line in result.stdout.splitlines())
+    complaint = "booths: the plan has gaps, which are on the lines that start with !\n"
+    expect((result.returncode, result.stderr), (1, complaint) if has_gaps else (0, ""))
+    return total, kinds["via"]
