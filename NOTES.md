@@ -26,9 +26,10 @@
   breaks or for changing rooms, and there's no limit on a day's hours.
 - All times are local to the conference. A period ends by 24:00, so one that passes midnight has to
   be given as two.
-- A language is any code or name, and its case is ignored. It's printed in lower case.
-- The input is refused if it has an unknown field, two interpreters whose names differ only in case
-  or outer spaces, a spoken language or a booth twice in a session, or a booth with no other spoken
-  language to interpret.
+- A language is any code or name. Its case, outer spaces and invisible characters are ignored, and
+  it's printed in lower case.
+- The input is refused if it has an unknown field, two interpreters whose names differ only in case,
+  outer spaces or invisible characters, a spoken language or a booth twice in a session, or a booth
+  with no other spoken language to interpret.
 - Where several relays would do, the table shows the one with the most people on its weaker leg.
 - The same input always gives the same plan.

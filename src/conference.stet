@@ -5,8 +5,19 @@ import ./period { Period }
 
 pub type Euros = Decimal(2)
 pub type Price = Euros where it >= 0, "can't be negative"
-pub type Name = Text where not unicode.trim(it).is_empty(), "can't be blank"
+pub type Name = Text where not name_key(it).is_empty(), "can't be blank"
 pub type Headcount = Int where it >= 1
+
+// Two names of people or of languages are the same if their keys are. The key leaves out case,
+// outer spaces and invisible characters, which often come along with a name that's pasted.
+pub fn name_key(name: Str) -> Text {
+  var visible = ""
+  for char in name.chars {
+    if not unicode.is_default_ignorable(char) { visible.push_char(char) }
+  }
+
+  unicode.name_key(visible)
+}
 
 // Any code or name will do. It's kept in lower case, so that "ES" and "es" are one language.
 pub data Language { code: Text }
@@ -17,7 +28,7 @@ pub Language is Shown, FromText {
   fn text(self) -> Text { @code }
 
   fn read(text: Str) -> Language? {
-    code = unicode.name_key(text)
+    code = name_key(text)
     if code.is_empty() { none } else { Language { code } }
   }
 }
@@ -45,9 +56,8 @@ Conference is Json
 
 pub data InvalidInput { message: Text }
 
-// No two people have the same name, even if one is typed in another case or with outer spaces.
 pub spec fn has_distinct_names(interpreters: [Interpreter]) -> Bool {
-  interpreters.all_distinct(person => unicode.name_key(person.name))
+  interpreters.all_distinct(person => name_key(person.name))
 }
 
 // Reads a conference from JSON. An unknown field is refused, since a misspelled "away" would
@@ -95,11 +105,15 @@ fn Session.mistake(self) -> Text? {
 }
 
 fn first_repeat(names: [Text]) -> Text? {
-  claim (result is none) == names.all_distinct(name => unicode.name_key(name))
+  claim (result is none) == names.all_distinct(name => name_key(name))
 
   var seen = Set<Text>()
-  for name in names {
-    if not seen.add(unicode.name_key(name)) { return name }
+  for at, name in names {
+    invariant every key in seen {
+      any earlier in names[..at] { name_key(earlier) == key }
+    }
+
+    if not seen.add(name_key(name)) { return name }
   }
 
   none

@@ -49,6 +49,15 @@ test "a name is the same in any case, with outer spaces, or with its accent type
   expect complaint("Luc", spelling).starts_with("two interpreters are named ")
 }
 
+// The tables don't show these, so one person could have filled a booth for two.
+test "a character that can't be seen doesn't make a new person or language" {
+  hidden = each(`\u200e`, `\u200f`, `\u200b`, `\u00ad`, `\ufeff`)
+  expect complaint("Luc", "Inés{hidden}").starts_with("two interpreters are named ")
+  expect complaint("Luc", "{hidden} In{hidden}és").starts_with("two interpreters are named ")
+  expect complaint("Luc", hidden).ends_with("can't be blank")
+  expect parse(hearing.replace("EN", "EN{hidden}")) == parse(hearing)
+}
+
 test "names that are only alike are different people" {
   expect complaint("Luc", each("Ines", "Inés M.", "Iné")) == "accepted"
 }

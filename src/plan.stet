@@ -1,8 +1,9 @@
 // The rules that every plan follows. Only `approve` can make a Plan, so the search that proposes
 // the teams doesn't have to be trusted.
 import time
-import unicode
-import ./conference { Booth, Conference, Interpreter, Language, Session, has_distinct_names }
+import ./conference {
+  Booth, Conference, Interpreter, Language, Session, has_distinct_names, name_key,
+}
 import ./period { Period }
 import ./routes { Team, count_able, is_interpreted }
 
@@ -174,7 +175,7 @@ pub proof fn a_name_stands_for_one_person(conference: Conference, plan: Plan, pe
   claim every staffed in plan.sessions {
     every team in staffed.teams {
       every member in team.members {
-        if unicode.name_key(member.name) == unicode.name_key(person.name) { member == person }
+        if name_key(member.name) == name_key(person.name) { member == person }
       }
     }
   }
