@@ -4,7 +4,7 @@ import unicode
 import ./conference { Interpreter, Language }
 import ./fees
 import ./gaps
-import ./plan { Plan, StaffedSession }
+import ./plan { Plan, StaffedSession, sits_in }
 import ./routes {
   Route, Team, count_able, count_able_by_relay, has_path, people_able, route, weaker_leg,
 }
@@ -13,21 +13,49 @@ pub fn write(plan: Plan, interpreters: [Interpreter]) -> Text {
   var sections = List<Text>()
   for staffed in plan.sessions {
     sections.push(heading("{staffed.session.name}, {staffed.session.when}"))
-    sections.push(booth_table(staffed))
+    sections.push(unicode.format_table(booth_rows(staffed), []))
     sections.push(unicode.format_table(route_rows(staffed), []))
     problems = gap_list(staffed, interpreters)
     if not problems.is_empty() { sections.push(problems) }
   }
 
   sections.push(heading("Fees"))
-  sections.push(fee_table(plan, interpreters))
+  sections.push(unicode.format_table(fee_rows(plan, interpreters), [:left, :right, :right]))
   sections.push(summary(plan))
   sections.join("\n")
 }
 
 fn heading(title: Str) -> Text { "== {printf.replace_control_chars(title)} ==\n" }
 
-fn booth_table(staffed: StaffedSession) -> Text {
+spec fn shows_seat(row: [Text], team: Team, name: Str) -> Bool {
+  row.size >= 2 and row[0] == team.language.code and row[1] == name
+}
+
+// After the headings, there's a row for each person and each empty booth, and no other.
+fn booth_rows(staffed: StaffedSession) -> List<List<Text>> {
+  claim result.size == 1 + staffed.teams.sum(team => max(1, team.members.size))
+  claim every team in staffed.teams {
+    every member in team.members {
+      any row in result { shows_seat(row, team, member.name) }
+    }
+  }
+
+  claim every team in staffed.teams {
+    if team.members.is_empty() {
+      any row in result { shows_seat(row, team, "EMPTY") }
+    }
+  }
+
+  claim every at in 1..result.size {
+    any team in staffed.teams {
+      if team.members.is_empty() {
+        shows_seat(result[at], team, "EMPTY")
+      } else {
+        any member in team.members { shows_seat(result[at], team, member.name) }
+      }
+    }
+  }
+
   var rows: List<List<Text>> = [["Booth", "Interpreter", "Works from"]]
   for team in staffed.teams {
     if team.members.is_empty() { rows.push(["{team.language}", "EMPTY"]) }
@@ -36,7 +64,7 @@ fn booth_table(staffed: StaffedSession) -> Text {
     }
   }
 
-  unicode.format_table(rows, [])
+  rows
 }
 
 // The spoken languages that the person understands, and then any other booth that they could relay
@@ -118,7 +146,29 @@ fn gap_list(staffed: StaffedSession, interpreters: [Interpreter]) -> Text {
   explanations.map(line => "! {printf.replace_control_chars(line)}\n").join("")
 }
 
-fn fee_table(plan: Plan, interpreters: [Interpreter]) -> Text {
+spec fn is_hired(name: Str, plan: Plan) -> Bool {
+  any staffed in plan.sessions { sits_in(staffed, name) }
+}
+
+fn fee_rows(plan: Plan, interpreters: [Interpreter]) -> List<List<Text>> {
+  claim result.size == 2 + interpreters.count(person => is_hired(person.name, plan))
+  claim every person in interpreters {
+    if is_hired(person.name, plan) {
+      fee = fees.fee_of(person, plan)
+      any row in result {
+        row.size == 3
+          and row[0] == person.name
+          and row[1] == "{fee.days}"
+          and row[2] == euros(fee.cents)
+      }
+    }
+  }
+
+  claim any total: i128 {
+    total == interpreters.sum(person => fees.fee_of(person, plan).cents)
+      and result[result.size - 1][2] == euros(total)
+  }
+
   var rows: List<List<Text>> = [["Interpreter", "Days", "EUR"]], total_cents = i128(0)
   for person in interpreters {
     fee = fees.fee_of(person, plan)
@@ -127,7 +177,7 @@ fn fee_table(plan: Plan, interpreters: [Interpreter]) -> Text {
   }
 
   rows.push(["Total", "", euros(total_cents)])
-  unicode.format_table(rows, [:left, :right, :right])
+  rows
 }
 
 fn euros(cents: i128) -> Text { "{cents / 100}.{Int(cents % 100).zero_pad(2)}" }
