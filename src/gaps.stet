@@ -16,6 +16,14 @@ pub spec fn is_gap(gap: Gap, staffed: StaffedSession) -> Bool {
   }
 }
 
+// Every booth has people in it, and every audience can follow every speaker.
+pub spec fn is_complete(staffed: StaffedSession) -> Bool {
+  (every team in staffed.teams { not team.members.is_empty() })
+    and every booth in staffed.session.booths {
+      every source in staffed.session.spoken { has_path(staffed.teams, source, booth.language) }
+    }
+}
+
 pub fn find(staffed: StaffedSession) -> List<Gap> {
   require staffed.teams.size == staffed.session.booths.size
 
@@ -32,6 +40,7 @@ pub fn find(staffed: StaffedSession) -> List<Gap> {
 
   // Nothing else is reported: no booth that has people in it, and no pair that nobody asked for.
   claim every gap in result { is_gap(gap, staffed) }
+  claim result.is_empty() == is_complete(staffed)
 
   var gaps = List<Gap>()
   for at, booth in staffed.session.booths {

@@ -24,6 +24,23 @@ fn report_error(exit_code: u8, message: Str) -> u8 {
 }
 
 fn main() -> u8 {
+  // What's printed is the report of the approved plan for the conference that was read.
+  claim before io.write_stdout(output) {
+    any conference.parse(_) returned parsed {
+      any staffing.staff(staffed_for, _) returned chosen {
+        staffed_for == parsed and output == report.write(chosen, parsed.interpreters).bytes
+      }
+    }
+  }
+
+  // The exit code says whether the plan was printed, and then whether it has gaps.
+  claim every staffing.staff(_, _) returned chosen {
+    is_complete = chosen.sessions.all(staffed => gaps.is_complete(staffed))
+    result == if not io.write_stdout returned _ { 3 } else if is_complete { 0 } else { 1 }
+  }
+
+  claim if conference.parse failed _ { result == 2 and io.write_stdout never called }
+
   options = cli.read<Options>("booths") catch e { return cli.report(e) }
   source = io.reader_or_stdin(options.file.path()).read_all() catch e {
     return report_error(exit_bad_input, "{e}")

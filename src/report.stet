@@ -142,6 +142,9 @@ fn mark(people_able: Int) -> Str {
 }
 
 fn gap_list(staffed: StaffedSession, interpreters: [Interpreter]) -> Text {
+  proved require staffed.teams.size == staffed.session.booths.size
+  claim if gaps.is_complete(staffed) { result.is_empty() } else { result.starts_with("! ") }
+
   explanations = gaps.find(staffed).map(gap => gap.explain(staffed.session, interpreters))
   explanations.map(line => "! {printf.replace_control_chars(line)}\n").join("")
 }
