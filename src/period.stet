@@ -27,7 +27,21 @@ pub Period is Shown, FromText {
   }
 }
 
+pub spec fn is_during(period: Period, date: time.Date, minute: Int) -> Bool {
+  period.date == date and period.start <= minute < period.end
+}
+
 pub fn Period.overlaps(self, other: Period) -> Bool {
+  claim result == any minute: Int {
+    is_during(self, @date, minute) and is_during(other, @date, minute)
+  }
+
+  // The minute that they share, if any, is the later start.
+  spec first = max(@start, other.start)
+  prove if @date == other.date and first < min(@end, other.end) {
+    is_during(self, @date, first) and is_during(other, @date, first)
+  }
+
   @date == other.date and @start < other.end and other.start < @end
 }
 

@@ -17,6 +17,11 @@ test "a period needs a start and a later end on the same day" {
   expect Period.read("2027-03-08 {times}") is none
 }
 
+test "a time needs its minutes" {
+  times = each("9-11:00", "09:00-11", "09:-11:00")
+  expect Period.read("2027-03-08 {times}") is none
+}
+
 test "periods overlap if they share a minute" {
   morning = period("2027-03-08 09:00-13:00")
   expect morning.overlaps(period("2027-03-08 12:59-14:00"))

@@ -4,7 +4,7 @@ import time
 import ./conference {
   Booth, Conference, Interpreter, Language, Session, has_distinct_names, name_key,
 }
-import ./period { Period }
+import ./period { is_during }
 import ./routes { Team, count_able, is_interpreted }
 
 // There's a team for each of the session's booths, in the same order.
@@ -109,10 +109,6 @@ fn StaffedSession.can_take_turn(self, person: Interpreter, target: Language) -> 
 fn StaffedSession.clashes_with(self, other: StaffedSession) -> Bool {
   @session.when.overlaps(other.session.when)
     and @teams.any(team => team.members.any(member => other.count_seats(member.name) != 0))
-}
-
-spec fn is_during(period: Period, date: time.Date, minute: Int) -> Bool {
-  period.date == date and period.start <= minute < period.end
 }
 
 pub spec fn sits_in(staffed: StaffedSession, name: Str) -> Bool {
