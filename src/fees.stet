@@ -12,7 +12,11 @@ pub fn fee_of(person: Interpreter, plan: Plan) -> Fee {
   // Nobody works for nothing, and nobody is paid for staying at home.
   claim (result.days > 0) == any staffed in plan.sessions { sits_in(staffed, person.name) }
 
-  days = days_worked(person.name, plan).size
+  dates = days_worked(person.name, plan)
+  days = dates.size
+
+  // If there are any dates, the first of them has a session that the person sits in.
+  prove if days > 0 { dates.has(dates.keys()[0]) }
   Fee { days, cents: i128(person.day_fee.units) * days }
 }
 
