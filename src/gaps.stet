@@ -109,6 +109,7 @@ pub proof fn no_plan_fills_a_booth_that_is_certain_to_be_empty(conference: Confe
       }
     }
   } by {
+    // A team's people are all available and all different, so it's no larger than their number.
     teams_are_available(conference, plan)
     nobody_has_two_seats_in_one_session(plan)
     pigeonhole(
