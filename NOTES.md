@@ -31,5 +31,8 @@
 - The input is refused if it has an unknown field, two interpreters whose names differ only in case,
   outer spaces or invisible characters, a spoken language or a booth twice in a session, or a booth
   with no other spoken language to interpret.
+- "Works from" lists the spoken languages that the person understands, other than their booth's. Then
+  it lists each other booth that they understand, if its language isn't spoken and it works straight
+  from a speaker whom they can't follow.
 - Where several relays would do, the table shows the one with the most people on its weaker leg.
 - The same input always gives the same plan.

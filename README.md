@@ -87,10 +87,29 @@ seconds, and one of 40 sessions in ten rooms with 600 people takes about a minut
 
 ## What's proved and what's tested
 **Proved**
-- A pair that's called direct or relayed really has those interpreters in the booths, with at most
-  one relay. A pair is called uncovered only if the chosen teams give it no such path.
-- A session's list of gaps has every empty booth, and exactly the requested pairs that are uncovered.
-- Each person's fee is their day fee times the number of dates on which they sit in a booth.
+- Each cell of the table of paths is true of the chosen teams. A pair that's called direct or relayed
+  really has those interpreters in the booths, with at most one relay, and it's `UNCOVERED` just when
+  they give it no such path.
+- A path has a `*` just when its booth, or the weaker leg of its relay, has exactly one person who
+  can take it. No other relay has more people on its weaker leg than the one that's shown.
+- The table of booths has a row for each person who is seated and each empty booth, and no other.
+  Its "Works from" column is only tested.
+- A session's list of gaps has every empty booth and every requested pair that's uncovered, and
+  nothing else.
+- If the program judges a gap to be certain, then no plan that keeps the rules below could close it
+  with the people in the input. That those are the gaps that say "too few who work into" or "no
+  path" is only tested.
+- Each person's fee is their day fee times the number of dates on which they sit in a booth. The
+  table of fees has a row for just those who work, and its total is the sum of their fees. Writing
+  cents as euros is only tested.
+- An input with two people of one name never reaches the planner. Which spellings count as one name
+  is only tested.
+- Once a plan is printed, the exit code is 0 if every booth is staffed and every requested pair has a
+  path, and 1 if not. It's 3 if the plan couldn't be written. An input that's read and refused prints
+  no plan, and gives 2.
+
+The proofs of the tables stop at their rows and cells. Lining those up and joining them into the
+report is only tested.
 
 **Checked on every run.** The search's teams go through a check before anything is printed, and the
 program would stop if they failed it. It's proved that in any plan that passes:
@@ -101,7 +120,12 @@ program would stop if they failed it. It's proved that in any plan that passes:
 - Everybody in a booth can follow some speaker, directly or through one relay.
 
 **Only tested**
-- That the search fills the booths and keeps fees and relay low. On random small days it's compared
-  with a planner that tries every possibility, and has to equal it. On a large conference with a
-  known best cost, it has to come within 3%.
-- Reading the input, the printed tables and totals, the reasons given for gaps, and the exit codes.
+- That the search's teams pass that check, fill the booths and keep fees and relay low. On random
+  small conferences of up to three dates, it's compared with a planner that tries every possibility,
+  and has to equal it. On a large conference with a known best cost, it has to come within 3%.
+- The report as it's printed, including the "Works from" column, the lines that start with `!` and
+  the counts at the end. test/printed.py takes the names in the booths, works out every other line
+  and the exit code from the input, and compares them. It does so for 1,000 drawn conferences, with
+  gaps, absences and several dates, and for two large ones. The columns' spacing is checked on
+  examples.
+- Reading the input and the options, and that the same input gives the same plan.
