@@ -58,6 +58,11 @@ test "a character that can't be seen doesn't make a new person or language" {
   expect parse(hearing.replace("EN", "EN{hidden}")) == parse(hearing)
 }
 
+test "a no-break space doesn't make a new person" {
+  twice = hearing.replace("Inés", "Ana María").replace("Luc", `Ana\u00a0María`)
+  expect parse(twice) fails InvalidInput { .. }
+}
+
 test "names that are only alike are different people" {
   expect complaint("Luc", each("Ines", "Inés M.", "Iné")) == "accepted"
 }
