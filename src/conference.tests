@@ -1,3 +1,5 @@
+import random
+
 const hearing = `
   {
     "sessions": [
@@ -87,6 +89,45 @@ test "a list of people is refused just when someone is in it twice" (spellings: 
   } else {
     expect parse(source) fails InvalidInput { .. }
   }
+}
+
+// What may come between the parts of a name, with the ways that keyboards, word processors and web
+// pages write it.
+type Joint = nothing | space | hyphen | apostrophe
+
+fn Joint.ways(self) -> List<Text> {
+  match self {
+    :nothing => ["", "\u{ad}", "\u{200e}"]
+    :space => [" ", "  ", "\t", "\r\n", "\u{a0}", "\u{202f}", "\u{3000}", " \u{200b} "]
+    :hyphen => ["-", "\u{2010}", "\u{2011}", "\u{2013}", "\u{2014}", "\u{2212}", "\u{ff0d}"]
+    :apostrophe => ["'", "`", "\u{b4}", "\u{2bc}", "\u{2018}", "\u{2019}", "\u{ff07}"]
+  }
+}
+
+// A name with these joints, typed in one of the many ways that it could be.
+fn typed_name(joints: [Joint], edit rng: random.Rng) -> Text {
+  var name = ""
+  for at in 0..=joints.size {
+    name.add(["Iñés", "IÑÉS", "in\u{303}e\u{301}s", "\u{ff29}ñés"][rng.below(4)])
+    if joints.get(at) is some(joint) { name.add(joint.ways()[rng.below(joint.ways().size)]) }
+  }
+
+  name
+}
+
+test "it's the name that tells people and languages apart, however it's typed" (seed: Int) {
+  var rng = random.new(seed)
+  first = [each(Joint.all), Joint.all[rng.below(4)]]
+  second = [each(Joint.all), first[1]]
+  (one, other) = (typed_name(first, edit rng), typed_name(second, edit rng))
+  source = hearing.replace(`"Inés"`, json.encode(one)).replace(`"Luc"`, json.encode(other))
+  if first == second {
+    expect parse(source) fails InvalidInput { .. }
+  } else {
+    expect parse(source) succeeds
+  }
+
+  expect (Language.read(one) == Language.read(other)) == (first == second)
 }
 
 test "a session that makes no sense is refused by name" {
