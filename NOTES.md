@@ -26,11 +26,13 @@
   breaks or for changing rooms, and there's no limit on a day's hours.
 - All times are local to the conference. A period ends by 24:00, so one that passes midnight has to
   be given as two.
-- A language is any code or name. Its case, outer spaces and invisible characters are ignored, and
-  it's printed in lower case.
-- The input is refused if it has an unknown field, two interpreters whose names differ only in case,
-  outer spaces or invisible characters, a spoken language or a booth twice in a session, or a booth
-  with no other spoken language to interpret.
+- Two names are the same if they differ only in case, in the kind or amount of space around their
+  words, in invisible characters, or in the style of a hyphen, an apostrophe or a letter (such as a
+  full-width one). Accents count.
+- A language is any code or name, and is compared in the same way. It's printed in that plain form
+  and in lower case, where ß becomes ss and ς becomes σ.
+- The input is refused if it has an unknown field, two interpreters of the same name, a spoken
+  language or a booth twice in a session, or a booth with no other spoken language to interpret.
 - "Works from" lists the spoken languages that the person understands, other than their booth's. Then
   it lists each other booth that they understand, if its language isn't spoken and it works straight
   from a speaker whom they can't follow.

@@ -8,15 +8,22 @@ pub type Price = Euros where it >= 0, "can't be negative"
 pub type Name = Text where not name_key(it).is_empty(), "can't be blank"
 pub type Headcount = Int where it >= 1
 
-// Two names of people or of languages are the same if their keys are. The key leaves out case,
-// outer spaces and invisible characters, which often come along with a name that's pasted.
+// Two names of people or of languages are the same if their keys are. The key leaves out what
+// depends on where a name was typed or pasted from: case, spacing, invisible characters, and the
+// style of its letters, hyphens and apostrophes.
 pub fn name_key(name: Str) -> Text {
-  var visible = ""
+  var plain = ""
   for char in name.chars {
-    if not unicode.is_default_ignorable(char) { visible.push_char(char) }
+    if not unicode.is_default_ignorable(char) { plain.push_char(plain_punctuation(char)) }
   }
 
-  unicode.name_key(visible)
+  // NFKC has to come after that, or it would turn the ´ of O´Neil into a space and an accent.
+  unicode.name_key(unicode.words(unicode.nfkc(plain)).join(" "))
+}
+
+fn plain_punctuation(char: Char) -> Char {
+  if char is '`' | '\u{b4}' | '\u{2bc}' | '\u{2018}' | '\u{2019}' { return '\'' }
+  if unicode.category(char) is :dash_punctuation or char == '\u{2212}' { '-' } else { char }
 }
 
 // Any code or name will do. It's kept in lower case, so that "ES" and "es" are one language.
