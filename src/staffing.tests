@@ -69,6 +69,16 @@ test "one dearer person who can work all day beats two cheaper ones" {
   expect chosen(sessions, people) == "Carmen | Carmen"
 }
 
+test "relay isn't used when a direct path costs no more than it's worth" {
+  (relay_cost, direct_fee) = each((Price(0), Price(500)), (Price(100), Price(700)))
+  people = [
+    person("Ana", "pl", "es"),
+    person("Emily", "es", "en", 500),
+    person("Zofia", "pl", "en", direct_fee),
+  ]
+  expect chosen([session("09:00-13:00", "pl", "es en", 1)], people, relay_cost) == "Ana | Zofia"
+}
+
 fn is_best_possible(seed: Int) -> Bool {
   conference = model.small_conference(seed)
   relay_cost = Price.units([0, 150_00, 5000_00][seed.floor_mod(3)])
