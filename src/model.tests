@@ -9,8 +9,8 @@ import ./period as periods { Period }
 // The people in the booth of one language, in one session.
 pub data Seating { session: Size, language: Language, members: List<Interpreter> }
 
-// Empty booths, uncovered pairs, and cents.
-pub type Badness = (Int, Int, Int)
+// Empty booths, uncovered pairs, cents, and uses of relay.
+pub type Badness = (Int, Int, Int, Int)
 
 fn is_direct(seatings: [Seating], at: Size, source: Language, target: Language) -> Bool {
   seatings.any(booth => {
@@ -52,7 +52,8 @@ pub fn badness(conference: Conference, seatings: [Seating], relay_cents: Int) ->
 
   fees =
     conference.interpreters.sum(one => one.day_fee.units * days_worked(conference, seatings, one))
-  (seatings.count(booth => booth.members.is_empty()), uncovered, fees + relays * relay_cents)
+  empty = seatings.count(booth => booth.members.is_empty())
+  (empty, uncovered, fees + relays * relay_cents, relays)
 }
 
 pub fn days_worked(conference: Conference, seatings: [Seating], one: Interpreter) -> Int {

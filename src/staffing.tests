@@ -81,7 +81,7 @@ test "relay isn't used when a direct path costs no more than it's worth" {
 
 fn is_best_possible(seed: Int) -> Bool {
   conference = model.small_conference(seed)
-  relay_cost = Price.units([0, 150_00, 5000_00][seed.floor_mod(3)])
+  relay_cost = Price.units([0, 100_00, 150_00, 5000_00][seed.floor_mod(4)])
   var seatings = List<model.Seating>()
   for at, staffed in staff(conference, relay_cost).sessions {
     for team in staffed.teams {
