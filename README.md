@@ -74,9 +74,9 @@ It's one JSON file, or `-` for standard input. This is examples/hearing.json:
 
 ## How teams are chosen
 It aims first for the fewest empty booths, then for the fewest uncovered pairs, and then for the
-lowest sum of fees and relay costs. `--relay-cost`, 100 euros by default, is counted for each relayed
-pair in a session, and for each seat whose holder can work only by relay. It isn't billed. Use 0 for
-the cheapest teams, or a large amount for the least relay.
+lowest sum of fees and relay costs. Where that's equal, it takes less relay. `--relay-cost`, 100 euros
+by default, is counted for each relayed pair in a session, and for each seat whose holder can work
+only by relay. It isn't billed. Use 0 for the cheapest teams, or a large amount for the least relay.
 
 The search is a heuristic, so there may be a cheaper plan, or one with fewer gaps, that it doesn't
 find. But if a gap's reason says "too few who work into" a language, or "no path", then no choice of

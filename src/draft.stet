@@ -8,7 +8,12 @@ pub type BoothId = Size   // The booths are numbered through the day's sessions,
 type LanguageId = Size
 
 // Lower is better, and each field outweighs all those after it.
-pub data Score { empty_booths: Int = 0, uncovered_pairs: Int = 0, cents: i128 = 0 }
+pub data Score {
+  empty_booths: Int = 0,
+  uncovered_pairs: Int = 0,
+  cents: i128 = 0,  // The fees, and the cost of the relays.
+  relays: Int = 0,
+}
 
 pub Score is Ordered
 
@@ -16,6 +21,7 @@ fn Score.add(edit self, other: Score) {
   @empty_booths += other.empty_booths
   @uncovered_pairs += other.uncovered_pairs
   @cents += other.cents
+  @relays += other.relays
 }
 
 pub type DraftBooth {
@@ -145,7 +151,7 @@ pub fn Draft.score_with(edit self, person: PersonId, booth: BoothId) -> Score {
   var score = @score_paths(@rooms[@booths[booth].room])
   for language in @people[person].understands { @booths[booth].understood_by[language] -= 1 }
 
-  if @needs_relay(person, booth) { score.cents += @relay_cents }
+  if @needs_relay(person, booth) { score.add(@score_relays(1)) }
   score.cents += @extra_fee_cents(person)
   score
 }
@@ -168,7 +174,7 @@ fn Draft.score_room(self, room: Room) -> Score {
   for booth in room.first_booth..room.end_booth {
     team = @booths[booth].team
     if team.is_empty() { score.empty_booths += 1 }
-    score.cents += @relay_cents * team.count(person => @needs_relay(person, booth))
+    score.add(@score_relays(team.count(person => @needs_relay(person, booth))))
   }
 
   score
@@ -188,8 +194,10 @@ fn Draft.score_paths(self, room: Room) -> Score {
     }
   }
 
-  Score { uncovered_pairs, cents: @relay_cents * relayed_pairs }
+  Score { ..@score_relays(relayed_pairs), uncovered_pairs }
 }
+
+fn Draft.score_relays(self, relays: Int) -> Score { Score { cents: @relay_cents * relays, relays } }
 
 // Whether the person could follow anything in that booth, from the floor or by relay.
 pub fn Draft.has_work(self, person: PersonId, booth: BoothId) -> Bool {

@@ -24,7 +24,7 @@ test "the score counts empty booths, uncovered pairs, relay and each fee once" {
 
   // Two pairs are relayed, and Blaise can work only by relay.
   draft.seat(blaise, 1)
-  expect draft.score() == Score { empty_booths: 1, uncovered_pairs: 1, cents: 1300_00 }
+  expect draft.score() == Score { empty_booths: 1, uncovered_pairs: 1, cents: 1300_00, relays: 3 }
 
   draft.unseat(blaise, 1)
   draft.unseat(ana, 0)
@@ -50,7 +50,7 @@ test "nobody scores better than the ideal person, and asking changes nothing" {
   draft.seat(ana, 0)
   before = draft.score()
   expect draft.score_with_ideal_person(1) == Score {}
-  expect draft.score_with(blaise, 1) == Score { cents: 700_00 }
+  expect draft.score_with(blaise, 1) == Score { cents: 700_00, relays: 3 }
   draft.unseat(ana, 0)
   draft.seat(ana, 0)
   expect draft.score() == before
