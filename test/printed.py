@@ -128,6 +128,18 @@ def gap_lines(session, teams, people):
                 yield f"! {source} to {target} is uncovered: {reason}."
 
 
+def check_empty_booths(session, teams, people, seats):
+    """A booth mustn't be left empty while enough people who could work in it are free."""
+    busy = {name for name, when in seats if overlap(when, session["when"])}
+    for booth in session["booths"]:
+        language = booth["language"]
+        if not teams[language]:
+            free = [name for name, person in people.items()
+                    if name not in busy and is_available(person, language, session)
+                    and works_from(person, language, session, teams)]
+            assert len(free) < booth["people"], f"{free} could fill the {language} booth"
+
+
 def check_fees(table, seats, people):
     """Returns the total."""
     wanted, total = [["Interpreter", "Days", "EUR"]], 0
@@ -145,7 +157,7 @@ def check(conference, result):
     assert result.stdout, result.stderr
     people = {person["name"]: person for person in conference["interpreters"]}
     blocks = iter(result.stdout.split("\n\n"))
-    seats, cells = [], []
+    seats, cells, staffed = [], [], []
     for session in conference["sessions"]:
         expect(next(blocks), f"== {session['name']}, {session['when']} ==")
         teams = check_booths(next(blocks), session, people)
@@ -153,6 +165,10 @@ def check(conference, result):
         if gaps := list(gap_lines(session, teams, people)):
             expect(next(blocks).splitlines(), gaps)
         seats += [(person["name"], session["when"]) for team in teams.values() for person in team]
+        staffed.append((session, teams))
+
+    for session, teams in staffed:
+        check_empty_booths(session, teams, people, seats)
 
     for (name, when), (other_name, other_when) in combinations(seats, 2):
         assert name != other_name or not overlap(when, other_when), f"{name} is booked twice"
