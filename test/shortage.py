@@ -32,13 +32,34 @@ def plan_day(rooms, people):
     return seconds, result.stdout.count("EMPTY")
 
 
-def check_day(title, rooms, people, unstaffed_rooms):
-    seconds, empty = plan_day(rooms, people)
-    slowdown = seconds / ordinary_seconds
-    print(f"{title}: {slowdown:.1f} times as long as an ordinary day")
-    printed.expect(empty, unstaffed_rooms * len(TIMES) * len(LANGUAGES))
-    assert slowdown <= MAX_SLOWDOWN, f"{title}: too slow"
+def arabic_into_spanish(count):
+    return [{"name": f"A{at}", "understands": ["ar"], "speaks": ["es"], "day_fee": 500}
+            for at in range(count)]
 
+
+def one_crew():
+    return [{"name": f"C{at}", "understands": LANGUAGES, "speaks": [language], "day_fee": 500}
+            for at, language in enumerate(LANGUAGES * 3)]
+
+
+# Each way that a booth can stay empty: its rooms, its people, and how many rooms can be staffed.
+ARABIC_ROOMS = [LANGUAGES, ["ar"], ["ar"]]
+SHORT_DAYS = {
+    "misspelled languages": ([LANGUAGES, LANGUAGES, ["spa", "eng"]], ROSTER, 2),
+    "nobody follows any room": ([["ar"]] * 3, ROSTER, 0),
+    "too few for the booth that the others relay from":
+        (ARABIC_ROOMS, ROSTER + arabic_into_spanish(1), 1),
+    "the only people who follow are in another room":
+        (ARABIC_ROOMS, ROSTER + arabic_into_spanish(3), 2),
+    "everyone is in another room": ([LANGUAGES] * 3, one_crew(), 1),
+}
 
 ordinary_seconds, _ = plan_day([LANGUAGES] * 3, ROSTER)
-check_day("misspelled languages", [LANGUAGES, LANGUAGES, ["spa", "eng"]], ROSTER, unstaffed_rooms=1)
+slowdowns = []
+for title, (rooms, people, staffed_rooms) in SHORT_DAYS.items():
+    seconds, empty = plan_day(rooms, people)
+    slowdowns.append(seconds / ordinary_seconds)
+    print(f"{title}: {slowdowns[-1]:.1f} times as long as an ordinary day")
+    printed.expect(empty, (len(rooms) - staffed_rooms) * len(TIMES) * len(LANGUAGES))
+
+assert max(slowdowns) <= MAX_SLOWDOWN
