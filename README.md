@@ -83,7 +83,8 @@ find. But if a gap's reason says "too few who work into" a language, or "no path
 the available people could close it.
 
 On four cores, a day of 12 sessions in three rooms with 120 people to choose from takes about 2
-seconds, and one of 40 sessions in ten rooms with 600 people takes about a minute.
+seconds, and one of 40 sessions in ten rooms with 600 people takes about a minute. A day that
+can't be fully staffed may take a few times as long.
 
 ## What's proved and what's tested
 **Proved**
@@ -123,6 +124,8 @@ program would stop if they failed it. It's proved that in any plan that passes:
 - That the search's teams pass that check, fill the booths and keep fees and relay low. On random
   small conferences of up to three dates, it's compared with a planner that tries every possibility,
   and has to equal it. On a large conference with a known best cost, it has to come within 3%.
+- That a day with many empty booths takes at most ten times as long as an ordinary one of its size,
+  for five kinds of shortage.
 - The report as it's printed, including the "Works from" column, the lines that start with `!` and
   the counts at the end. test/printed.py takes the names in the booths, works out every other line
   and the exit code from the input, and compares them. It does so for 1,000 drawn conferences, with

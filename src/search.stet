@@ -12,9 +12,19 @@ const runs = 4
 const history_size = 500
 const patience_per_booth = 1000  // A run ends after this many steps per booth with no new best.
 
+// A booth that's been left empty can seldom be filled a step later, so a step tries only this many
+// of them again. Otherwise a day with many gaps would spend nearly all of its time on them.
+const retries_per_step = 8
+
 data Outcome { score: Score, teams: List<List<PersonId>> }
 
 type Change = seated(PersonId, BoothId) | unseated(PersonId, BoothId)
+
+fn Change.booth(self) -> BoothId {
+  match self {
+    :seated(_, booth) | :unseated(_, booth) => booth
+  }
+}
 
 type Search {
   draft: Draft,
@@ -111,44 +121,61 @@ fn Search.dismiss_one(edit self, booth: BoothId) {
   }
 }
 
-// Fills the booths that can be filled, and empties the rest.
+// Leaves every booth full or empty.
 fn Search.repair(edit self) {
-  var unfilled = @fillable.filter(booth => @draft.booths[booth].vacancies() > 0)
-  @rng.shuffle(edit unfilled)
-  for booth in unfilled { @fill_or_empty(booth) }
+  unfilled = @booths_to_fill()
+  for booth in unfilled { @fill(booth) }
+
+  // Someone who had no work may now have a relay, from a booth that was filled after theirs.
+  for booth in unfilled {
+    if @draft.booths[booth].vacancies() > 0 { @fill(booth) }
+    if @draft.booths[booth].vacancies() > 0 { @empty(booth) }
+  }
 
   // Emptying a booth can take the work from those who relayed from it.
   while @draft.booth_with_idle_person() is some(booth) { @empty(booth) }
 }
 
-fn Search.fill_or_empty(edit self, booth: BoothId) {
+// The booths that this step has left short, and a few that were empty before it, in random order.
+fn Search.booths_to_fill(edit self) -> List<BoothId> {
+  var unfilled = @fillable.filter(booth => @draft.booths[booth].vacancies() > 0)
+  @rng.shuffle(edit unfilled)
+
+  var retries = 0
+  unfilled.retain(booth => {
+    if @changes.any(change => change.booth() == booth) { return true }
+    retries += 1
+    retries <= retries_per_step
+  })
+
+  unfilled
+}
+
+// Seats only people who have work, so it may leave vacancies. If too few people are free to ever
+// fill them, it empties the booth instead.
+fn Search.fill(edit self, booth: BoothId) {
   var free = @draft.booths[booth].candidates.filter(person => @draft.clash(person, booth) is none)
   if free.size < @draft.booths[booth].vacancies() { return @empty(booth) }
 
-  while @draft.booths[booth].vacancies() > 0 {
+  free.retain(person => @draft.has_work(person, booth))
+  while @draft.booths[booth].vacancies() > 0 and not free.is_empty() {
     @seat(free.swap_remove(@find_best(free, booth)), booth)
   }
 }
 
 fn Search.find_best(edit self, free: [PersonId], booth: BoothId) -> Size {
   ideal = @draft.score_with_ideal_person(booth)
-  var best = 0, best_rank = @rank(free[0], booth)
+  var best = 0, best_score = @draft.score_with(free[0], booth)
   for at in 1..free.size {
     // Most people's fees rule them out, whatever they understand.
     at_best = Score { ..ideal, cents: ideal.cents + @draft.extra_fee_cents(free[at]) }
-    if (false, at_best) >= best_rank { continue }
+    if at_best >= best_score { continue }
 
-    rank = @rank(free[at], booth)
-    if rank < best_rank { (best, best_rank) = (at, rank) }
+    score = @draft.score_with(free[at], booth)
+    if score < best_score { (best, best_score) = (at, score) }
   }
 
   best
-}
-
-// Someone with no work comes last, but isn't ruled out, as a booth that's filled later may give
-// them a relay.
-fn Search.rank(edit self, person: PersonId, booth: BoothId) -> (Bool, Score) {
-  (not @draft.has_work(person, booth), @draft.score_with(person, booth))
 }
 
 fn Search.pick(edit self, ids: [Size]) -> Size { ids[@rng.below(ids.size)] }
