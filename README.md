@@ -107,7 +107,7 @@ can't be fully staffed may take a few times as long.
   is only tested.
 - Once a plan is printed, the exit code is 0 if every booth is staffed and every requested pair has a
   path, and 1 if not. It's 3 if the plan couldn't be written. An input that's read and refused prints
-  no plan, and gives 2.
+  no plan, and gives 2. Once the options are accepted, it never exits with 0 without printing a plan.
 
 The proofs of the tables stop at their rows and cells. Lining those up and joining them into the
 report is only tested.

@@ -41,6 +41,10 @@ fn main() -> u8 {
 
   claim if conference.parse failed _ { result == 2 and io.write_stdout never called }
 
+  // An input that's accepted is always planned. Once the options are read, success needs a plan.
+  claim after conference.parse(_) returned _ { io.write_stdout called }
+  claim if result == 0 { io.write_stdout returned _ or cli.read failed _ }
+
   options = cli.read<Options>("booths") catch e { return cli.report(e) }
   source = io.reader_or_stdin(options.file.path()).read_all() catch e {
     return report_error(exit_bad_input, "{e}")

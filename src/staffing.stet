@@ -12,6 +12,14 @@ pub fn staff(conference: Conference, relay_cost: Price) -> Plan {
   proved require has_distinct_names(conference.interpreters)
   claim belongs_to(conference, result.sessions)
 
+  // These don't rely on `belongs_to`, so they would catch a mistake in it.
+  claim result.sessions.size == conference.sessions.size
+  claim every at, staffed in result.sessions {
+    staffed.session == conference.sessions[at] and every team in staffed.teams {
+      every member in team.members { conference.interpreters.has(member) }
+    }
+  }
+
   approve(conference, propose(conference, relay_cost)) else panic("the chosen teams break a rule")
 }
 
