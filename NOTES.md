@@ -11,6 +11,18 @@
 - **Which pairs are requested?** We assume each of a session's spoken languages into the language of
   each of its booths.
 - **Can a booth work in two directions (retour)?** We assume not. A booth has one language.
+- **When people are short, which gap is worse?** We fill as many booths as we can, and only then
+  cover as many pairs. So two people go to two small booths, even if together in another they would
+  have covered more pairs. The alternative is to put pairs first, or to let sessions have priorities.
+- **Should names that only look alike be refused?** A Latin "Ana" and one with a Cyrillic А count as
+  two people, and so do the Turkish "Işık" and "IŞIK". Someone who was listed both ways could be
+  booked twice. The alternative is to give each interpreter an id.
+- **Is a repeated session, or one with no booths, a mistake?** Both are accepted. Two sessions with
+  the same name and time are taken to be two rooms, and both are staffed and paid for. One with no
+  booths requests nothing, so it counts as complete. The alternative is to refuse them.
+- **Will scripts read the report?** We assume that people do, and that scripts go by the exit code.
+  Names are printed as they are, so the row for the language !kung starts with `!` like a gap's line,
+  and a person could be named EMPTY or Total. The alternative is a JSON output.
 
 ## Rules that must always hold
 1. Every requested pair has a real path with at most one relay, or is reported as uncovered.
