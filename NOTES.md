@@ -1,28 +1,12 @@
 # Notes
 
 ## Open questions about the spec
-- **What if a booth can't be filled?** The spec wants every booth full, and allows only pairs to be
-  uncovered. Such a booth is left empty and reported, since a short team can't take turns.
-- **Must everyone in a booth understand every language?** We assume not: whoever understands the
-  speaker takes the microphone.
-- **What does a fee buy?** We assume a day, however many sessions it has.
-- **How much is less relay worth?** The spec asks for both low fees and little relay. The user sets
-  a price on relay, which is 100 euros unless they say otherwise.
-- **Which pairs are requested?** We assume each of a session's spoken languages into the language of
-  each of its booths.
-- **Can a booth work in two directions (retour)?** We assume not. A booth has one language.
-- **When people are short, which gap is worse?** We fill as many booths as we can, and only then
-  cover as many pairs. So two people go to two small booths, even if together in another they would
-  have covered more pairs. The alternative is to put pairs first, or to let sessions have priorities.
-- **Should names that only look alike be refused?** A Latin "Ana" and one with a Cyrillic А count as
-  two people, and so do the Turkish "Işık" and "IŞIK". Someone who was listed both ways could be
-  booked twice. The alternative is to give each interpreter an id.
-- **Is a repeated session, or one with no booths, a mistake?** Both are accepted. Two sessions with
-  the same name and time are taken to be two rooms, and both are staffed and paid for. One with no
-  booths requests nothing, so it counts as complete. The alternative is to refuse them.
-- **Will scripts read the report?** We assume that people do, and that scripts go by the exit code.
-  Names are printed as they are, so the row for the language !kung starts with `!` like a gap's line,
-  and a person could be named EMPTY or Total. The alternative is a JSON output.
+- **Should `--save` ever refuse to replace a file?** We assume not. It replaces whatever it names,
+  even the conference's own file, or bookings that weren't read with `--booked`, whose owed days are
+  then forgotten. The alternative is to replace only the file that `--booked` names.
+- **Is a booked name that matches nobody a mistake?** We can't tell it from someone who has left, so
+  a misspelled name is listed as withdrawn, and its day lapses. If that entry has no seats, nothing
+  in the report mentions it. The alternative is a line for each lapsed day.
 
 ## Rules that must always hold
 1. Every requested pair has a real path with at most one relay, or is reported as uncovered.
@@ -30,23 +14,51 @@
 3. Nobody is in two booths at once, or in a booth while they're away.
 4. A booth has exactly the number of people that it requires, or is empty and reported.
 5. Everybody in a booth can take a turn, because they can follow something that's said in the room.
-6. Each person is paid their fee once for each day that they work.
+6. Each day that's worked or owed is paid exactly once, however often the plan is saved and made
+   again.
+7. Every booked seat is kept or listed as lost, and no booking overrides rules 1 to 5.
+8. Planning again from a saved complete plan, with the same input, changes no seat and no fee.
 
 ## Other rules that a user would notice
 - A person understands only what's in `understands`. Working into a language doesn't add it.
+- Not everyone in a booth has to understand every language. Whoever understands the speaker takes
+  the microphone.
+- A booth has one language, so there's no retour.
+- A session with no booths requests nothing, and counts as complete.
 - A session may start the minute that another ends, with the same people. No time is allowed for
   breaks or for changing rooms, and there's no limit on a day's hours.
 - All times are local to the conference. A period ends by 24:00, so one that passes midnight has to
   be given as two.
 - Two names are the same if they differ only in case, in the kind or amount of space around their
   words, in invisible characters, or in the style of a hyphen, an apostrophe or a letter (such as a
-  full-width one). Accents count.
+  full-width one). Accents count, and so do letters that only look alike, such as a Latin and a
+  Cyrillic A, or those of the Turkish "Işık" and "IŞIK". This holds for people and for sessions.
 - A language is any code or name, and is compared in the same way. It's printed in that plain form
   and in lower case, where ß becomes ss and ς becomes σ.
-- The input is refused if it has an unknown field, two interpreters of the same name, a spoken
-  language or a booth twice in a session, or a booth with no other spoken language to interpret.
+- The input is refused if it has an unknown field, two interpreters of the same name, two sessions
+  of the same name and time, a spoken language or a booth twice in a session, or a booth with no
+  other spoken language to interpret.
 - "Works from" lists the spoken languages that the person understands, other than their booth's. Then
   it lists each other booth that they understand, if its language isn't spoken and it works straight
   from a speaker whom they can't follow.
 - Where several relays would do, the table shows the one with the most people on its weaker leg.
-- The same input always gives the same plan.
+- The report is for people, and scripts go by the exit code. Names are printed as they are, so the
+  row for the language !kung starts with `!`, and a person could be named EMPTY or Total.
+- The same input and bookings always give the same plan.
+
+### Bookings
+- A seat is a booth in the session of a given name and time. So renaming a session, or moving it by
+  a minute, loses all of its booked seats.
+- A file of bookings is refused if it has an unknown or a missing field, gives a person's date or
+  seat twice, or has a seat on another date than its entry's. Two booths of one session are two
+  seats, of which at most one is kept.
+- Someone has withdrawn from a seat if they're no longer listed, or are away during any of its
+  booked time. Any other lost seat is released, even if they no longer work into its language.
+- A booked day is owed at its booked fee, unless the person is no longer listed, or it has seats and
+  they've withdrawn from all of them. So a day that's saved with no seats stays owed even if they're
+  later away for all of it.
+- Saved entries are in the order of the interpreters and then by date, with their seats in the
+  report's order. Names are spelled as in the conference's file.
+- Nothing is saved if the plan couldn't be printed.
+- Planning again from a saved plan that has gaps may move people, but only if that leaves fewer
+  empty booths, or as many and fewer uncovered pairs.
