@@ -8,9 +8,9 @@ pub type Price = Euros where it >= 0, "can't be negative"
 pub type Name = Text where not name_key(it).is_empty(), "can't be blank"
 pub type Headcount = Int where it >= 1
 
-// Two names of people or of languages are the same if their keys are. The key leaves out what
-// depends on where a name was typed or pasted from: case, spacing, invisible characters, and the
-// style of its letters, hyphens and apostrophes.
+// Two names of people, sessions or languages are the same if their keys are. The key leaves out
+// what depends on where a name was typed or pasted from: case, spacing, invisible characters, and
+// the style of its letters, hyphens and apostrophes.
 pub fn name_key(name: Str) -> Text {
   var plain = ""
   for char in name.chars {
@@ -71,6 +71,9 @@ pub spec fn has_distinct_names(interpreters: [Interpreter]) -> Bool {
 // otherwise book someone who can't come.
 pub fn parse(source: [u8]) -> Conference {
   claim if succeeds { has_distinct_names(result.interpreters) }
+  claim if succeeds {
+    result.sessions.all_distinct(session => (name_key(session.name), session.when))
+  }
 
   // A language has one booth, so the people who work into it are all in one team.
   claim if succeeds {
@@ -85,8 +88,15 @@ pub fn parse(source: [u8]) -> Conference {
   }
 
   // Someone who was listed twice could be booked twice.
-  if first_repeat(conference.interpreters.map(person => person.name)) is some(name) {
-    fail InvalidInput { message: "two interpreters are named {name}" }
+  if find_repeat(conference.interpreters.map(person => name_key(person.name))) is some(at) {
+    fail InvalidInput { message: "two interpreters are named {conference.interpreters[at].name}" }
+  }
+
+  // A booking tells sessions apart by their name and time.
+  session_keys = conference.sessions.map(session => (name_key(session.name), session.when))
+  if find_repeat(session_keys) is some(at) {
+    session = conference.sessions[at]
+    fail InvalidInput { message: "two sessions at {session.when} are named {session.name}" }
   }
 
   for session in conference.sessions {
@@ -99,28 +109,27 @@ pub fn parse(source: [u8]) -> Conference {
 }
 
 fn Session.mistake(self) -> Text? {
-  if first_repeat(@spoken.map(language => language.code)) is some(code) {
-    return "{code} is listed twice as spoken"
+  if find_repeat(@spoken.map(language => name_key(language.code))) is some(at) {
+    return "{@spoken[at]} is listed twice as spoken"
   }
 
-  if first_repeat(@booths.map(booth => booth.language.code)) is some(code) {
-    return "there are two {code} booths"
+  if find_repeat(@booths.map(booth => name_key(booth.language.code))) is some(at) {
+    return "there are two {@booths[at].language} booths"
   }
 
   idle = try @booths.first_where(booth => @spoken.all(language => language == booth.language))
   "the {idle.language} booth has nothing to interpret, as no other language is spoken"
 }
 
-fn first_repeat(names: [Text]) -> Text? {
-  claim (result is none) == names.all_distinct(name => name_key(name))
+// The position of the first key that's the same as an earlier one.
+pub fn find_repeat<K: Key + Copy>(keys: [K]) -> Size? {
+  claim (result is none) == keys.all_distinct(key => key)
 
-  var seen = Set<Text>()
-  for at, name in names {
-    invariant every key in seen {
-      any earlier in names[..at] { name_key(earlier) == key }
-    }
+  var seen = Set<K>()
+  for at, key in keys {
+    invariant every earlier in seen { keys[..at].has(earlier) }
 
-    if not seen.add(name_key(name)) { return name }
+    if not seen.add(key) { return at }
   }
 
   none

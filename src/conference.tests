@@ -137,3 +137,19 @@ test "a session that makes no sense is refused by name" {
   expect complaint(`"EN", `, "")
     == "{session}: the fr booth has nothing to interpret, as no other language is spoken"
 }
+
+// What the user is told when there's another session before the hearing.
+fn complaint_with_session(name: Str, when: Str) -> Text {
+  other = `{"spoken": [], "booths": [], "name": "` + name + `", "when": "` + when + `"}`
+  complaint(`"sessions": [`, `"sessions": [` + other + ",")
+}
+
+test "two sessions can share a name or a time, but not both" {
+  expect complaint_with_session(
+    each("Hearing", " HEARING", `Hear\u00ading`),
+    "2027-03-08 9:30-13:00",
+  ) == "two sessions at 2027-03-08 09:30-13:00 are named Hearing"
+  expect complaint_with_session("Hearing 2", "2027-03-08 09:30-13:00") == "accepted"
+  expect complaint_with_session("Hearing", each("2027-03-08 09:30-13:01", "2027-03-09 09:30-13:00"))
+    == "accepted"
+}
