@@ -1,5 +1,6 @@
 // What a plan costs.
 import time
+import ./bookings { Booking, Seat }
 import ./conference { Interpreter }
 import ./plan { Plan, sits_in }
 
@@ -18,6 +19,34 @@ pub fn fee_of(person: Interpreter, plan: Plan) -> Fee {
   // If there are any dates, the first of them has a session that the person sits in.
   prove if days > 0 { dates.has(dates.keys()[0]) }
   Fee { days, cents: i128(person.day_fee.units) * days }
+}
+
+// What's saved of a plan: every paid day, in the order of the interpreters and then by date.
+pub fn bookings_of(plan: Plan, interpreters: [Interpreter]) -> List<Booking> {
+  interpreters.flat_map(person => paid_days(person, plan))
+}
+
+pub fn paid_days(person: Interpreter, plan: Plan) -> List<Booking> {
+  seats = seats_of(person.name, plan)
+  days_worked(person.name, plan).keys().sorted().map(date => Booking {
+    interpreter: person.name,
+    date,
+    fee: person.day_fee,
+    seats: seats.filter(seat => seat.when.date == date),
+  })
+}
+
+fn seats_of(name: Str, plan: Plan) -> List<Seat> {
+  var seats = List<Seat>()
+  for staffed in plan.sessions {
+    for team in staffed.teams {
+      if team.members.any(member => member.name == name) {
+        seats.push(Seat.of(staffed.session, team.language))
+      }
+    }
+  }
+
+  seats
 }
 
 fn days_worked(name: Str, plan: Plan) -> Set<time.Date> {

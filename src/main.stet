@@ -1,8 +1,10 @@
-// booths [--relay-cost EUROS] FILE
+// booths [--relay-cost EUROS] [--save FILE] FILE
 import cli
 import io
 import system
+import ./bookings
 import ./conference { Price }
+import ./fees
 import ./gaps
 import ./report
 import ./staffing
@@ -11,9 +13,12 @@ import ./staffing
 data Options {
   file: cli.FileOrDash,     // the sessions and interpreters, as JSON, or - for standard input
   relay_cost: Price = 100,  // the most to pay to avoid one use of relay
+  save: cli.File?,          // where to write the plan's bookings
 }
 
-Options is cli.Cli { file as "FILE", relay_cost as "--relay-cost EUROS" }
+Options is cli.Cli {
+  file as "FILE", relay_cost as "--relay-cost EUROS", save as "--save FILE"
+}
 
 const exit_has_gaps = 1
 const exit_bad_input = 2
@@ -33,10 +38,14 @@ fn main() -> u8 {
     }
   }
 
-  // The exit code says whether the plan was printed, and then whether it has gaps.
+  // Bookings are saved only once their plan has been printed.
+  claim before io.save(_, _, _) { io.write_stdout returned _ }
+
+  // The exit code says whether the plan was printed and saved, and then whether it has gaps.
   claim every staffing.staff(_, _) returned chosen {
     is_complete = chosen.sessions.all(staffed => gaps.is_complete(staffed))
-    result == if not io.write_stdout returned _ { 3 } else if is_complete { 0 } else { 1 }
+    is_lost = not io.write_stdout returned _ or io.save failed _
+    result == if is_lost { 3 } else if is_complete { 0 } else { 1 }
   }
 
   claim if conference.parse failed _ { result == 2 and io.write_stdout never called }
@@ -55,6 +64,12 @@ fn main() -> u8 {
   plan = staffing.staff(input, options.relay_cost)
   io.write_stdout(report.write(plan, input.interpreters)) catch e {
     return report_error(exit_output_lost, "the output is incomplete: {e}")
+  }
+
+  if options.save is some(file) {
+    io.save(file.path(), bookings.write(fees.bookings_of(plan, input.interpreters))) catch e {
+      return report_error(exit_output_lost, "the bookings weren't saved: {e}")
+    }
   }
 
   if plan.sessions.any(staffed => not gaps.find(staffed).is_empty()) {

@@ -9,7 +9,18 @@ diff "$examples/hearing.txt" plan
 # A plan that couldn't be written mustn't look like a success.
 if [ -w /dev/full ]; then
   code=0
-  "$PROGRAM" "$examples/hearing.json" > /dev/full 2> errors || code=$?
+  "$PROGRAM" --save booked.json "$examples/hearing.json" > /dev/full 2> errors || code=$?
   [ "$code" = 3 ]
   grep -q 'the output is incomplete' errors
+  [ ! -e booked.json ]
 fi
+
+# Nor must bookings that couldn't be saved.
+mkdir folder
+for place in missing/booked.json folder plan/booked.json; do
+  code=0
+  "$PROGRAM" --save "$place" "$examples/hearing.json" > printed 2> errors || code=$?
+  [ "$code" = 3 ]
+  grep -q "the bookings weren't saved" errors
+  diff plan printed
+done
