@@ -1,7 +1,9 @@
 // What the agency has confirmed with its people, as it's saved from one plan to the next.
 import json { Json }
 import time
-import ./conference { InvalidInput, Language, Name, Price, Session, find_repeat, name_key }
+import ./conference {
+  Interpreter, InvalidInput, Language, Name, Price, Session, find_repeat, name_key,
+}
 import ./period { Period }
 
 pub data Seat { session: Name, when: Period, booth: Language }
@@ -58,6 +60,26 @@ pub fn Bookings.of(take entries: List<Booking>) -> Bookings {
 
   by_person = entries.group_by(entry => name_key(entry.interpreter))
   Bookings { entries, by_person }
+}
+
+// The person's booked days that haven't lapsed.
+pub fn Bookings.owed_to(self, person: Interpreter) -> List<Booking> {
+  claim every entry: Booking {
+    result.has(entry) == (@entries.has(entry) and is_owed(entry, person))
+  }
+
+  theirs = @by_person.get(name_key(person.name)) else return []
+  theirs.filter(
+    entry => entry.seats.is_empty() or entry.seats.any(seat => not person.is_away(seat.when))
+  )
+}
+
+// It's this person's day, and they haven't withdrawn from every one of its seats, if it has any.
+pub spec fn is_owed(entry: Booking, person: Interpreter) -> Bool {
+  name_key(entry.interpreter) == name_key(person.name)
+    and not (entry.seats.size > 0 and every seat in entry.seats {
+      any absence in person.away { absence.overlaps(seat.when) }
+    })
 }
 
 fn Booking.refusal(self, mistake: Str) -> InvalidInput {

@@ -49,7 +49,11 @@ pub data Interpreter {
 }
 
 pub fn Interpreter.can_work(self, target: Language, when: Period) -> Bool {
-  @speaks.has(target) and not @away.any(absence => absence.overlaps(when))
+  @speaks.has(target) and not @is_away(when)
+}
+
+pub fn Interpreter.is_away(self, when: Period) -> Bool {
+  @away.any(absence => absence.overlaps(when))
 }
 
 // A booth serves the audience that listens in its language.

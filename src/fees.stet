@@ -1,37 +1,65 @@
-// What a plan costs.
+// What a plan costs, with the booked days that are still owed.
 import time
-import ./bookings { Booking, Seat }
+import ./bookings { Booking, Bookings, Seat, is_owed }
 import ./conference { Interpreter }
 import ./plan { Plan, sits_in }
 
 pub data Fee { days: Size, cents: i128 }
 
-pub fn fee_of(person: Interpreter, plan: Plan) -> Fee {
-  claim result.days == days_worked(person.name, plan).size
-  claim result.cents == result.days * person.day_fee.units
-
-  // Nobody works for nothing, and nobody is paid for staying at home.
-  claim (result.days > 0) == any staffed in plan.sessions { sits_in(staffed, person.name) }
-
-  dates = days_worked(person.name, plan)
-  days = dates.size
-
-  // If there are any dates, the first of them has a session that the person sits in.
-  prove if days > 0 { dates.has(dates.keys()[0]) }
-  Fee { days, cents: i128(person.day_fee.units) * days }
+pub spec fn works_on(date: time.Date, name: Str, plan: Plan) -> Bool {
+  any staffed in plan.sessions { staffed.session.when.date == date and sits_in(staffed, name) }
 }
 
-// What's saved of a plan: every paid day, in the order of the interpreters and then by date.
-pub fn bookings_of(plan: Plan, interpreters: [Interpreter]) -> List<Booking> {
-  interpreters.flat_map(person => paid_days(person, plan))
+pub spec fn is_owed_for(date: time.Date, person: Interpreter, booked: Bookings) -> Bool {
+  any entry in booked.entries { entry.date == date and is_owed(entry, person) }
 }
 
-pub fn paid_days(person: Interpreter, plan: Plan) -> List<Booking> {
+pub spec fn is_paid(person: Interpreter, plan: Plan, booked: Bookings) -> Bool {
+  (any staffed in plan.sessions { sits_in(staffed, person.name) })
+    or any entry in booked.entries { is_owed(entry, person) }
+}
+
+pub fn fee_of(person: Interpreter, plan: Plan, booked: Bookings) -> Fee {
+  claim result.days == paid_days(person, plan, booked).size
+  claim result.cents == paid_days(person, plan, booked).sum(day => day.fee.units)
+  claim if booked.entries.is_empty() { result.cents == result.days * person.day_fee.units }
+
+  // Nobody works for nothing, and nobody is paid for staying at home unless they're owed it.
+  claim (result.days > 0) == is_paid(person, plan, booked)
+
+  days = paid_days(person, plan, booked)
+  Fee { days: days.size, cents: days.sum(day => i128(day.fee.units)) }
+}
+
+// Every paid day, in the order of the interpreters and then by date.
+pub fn bookings_of(plan: Plan, interpreters: [Interpreter], booked: Bookings) -> List<Booking> {
+  interpreters.flat_map(person => paid_days(person, plan, booked))
+}
+
+fn paid_days(person: Interpreter, plan: Plan, booked: Bookings) -> List<Booking> {
+  // Each day that's worked or owed is paid exactly once, and no other day is.
+  claim result.all_distinct(day => day.date)
+  claim every date: time.Date {
+    (any day in result { day.date == date })
+      == (works_on(date, person.name, plan) or is_owed_for(date, person, booked))
+  }
+
+  claim every day in result {
+    day.interpreter == person.name
+      and day.seats.is_empty() == not works_on(day.date, person.name, plan)
+      and (is_owed_for(day.date, person, booked) or day.fee == person.day_fee)
+      and every entry in booked.entries {
+        if entry.date == day.date and is_owed(entry, person) { day.fee == entry.fee }
+      }
+  }
+
   seats = seats_of(person.name, plan)
-  days_worked(person.name, plan).keys().sorted().map(date => Booking {
+  owed = booked.owed_to(person)
+  dates = Set.of(seats.map(seat => seat.when.date) + owed.map(entry => entry.date))
+  dates.keys().sorted().map(date => Booking {
     interpreter: person.name,
     date,
-    fee: person.day_fee,
+    fee: owed.first_where(entry => entry.date == date)?.fee else person.day_fee,
     seats: seats.filter(seat => seat.when.date == date),
   })
 }
@@ -47,19 +75,4 @@ fn seats_of(name: Str, plan: Plan) -> List<Seat> {
   }
 
   seats
-}
-
-fn days_worked(name: Str, plan: Plan) -> Set<time.Date> {
-  claim every date: time.Date {
-    result.has(date) == any staffed in plan.sessions {
-      staffed.session.when.date == date and sits_in(staffed, name)
-    }
-  }
-
-  var days = Set<time.Date>()
-  for staffed in plan.sessions {
-    if staffed.count_seats(name) > 0 { days.add(staffed.session.when.date) }
-  }
-
-  days
 }

@@ -1,5 +1,5 @@
 import ./conference { Conference, Session }
-import ./fixtures { period, person, session }
+import ./fixtures { booked, booking, period, person, seat, session }
 import ./staffing
 
 test "a fee is paid once for each day worked" {
@@ -10,6 +10,28 @@ test "a fee is paid once for each day worked" {
   didier = person("Didier", "en", "fr")
   conference = Conference { sessions: [morning, next_day, afternoon], interpreters: [ana, didier] }
   plan = staffing.staff(conference, 100)
-  expect fee_of(ana, plan) == Fee { days: 2, cents: 1200_50 }
-  expect fee_of(didier, plan) == Fee { days: 0, cents: 0 }
+  expect fee_of(ana, plan, Bookings.empty()) == Fee { days: 2, cents: 1200_50 }
+  expect fee_of(didier, plan, Bookings.empty()) == Fee { days: 0, cents: 0 }
+}
+
+// Ana now charges 700, and was booked at 600 for some of the morning and the afternoon. The only
+// session that's left is in the evening.
+fn anas_fee(booked_times: Str, away_times: Str, has_evening: Bool) -> Fee {
+  var ana = person("Ana", "en", "es", 700)
+  ana.away = away_times.words().map(times => period("2027-03-08 {times}"))
+  seats = booked_times.words().map(times => seat(session(times, "en", "es"), "es"))
+  sessions = [session("19:00-21:00", "en", "es", 1)].filter(_ => has_evening)
+  plan = staffing.staff(Conference { sessions, interpreters: [ana] }, 100)
+  fee_of(ana, plan, booked([booking(" ANA", 600, seats)]))
+}
+
+test anas_fee {
+  "09:00-13:00", "", false                        => Fee { days: 1, cents: 600_00 }
+  "09:00-13:00", "", true                         => Fee { days: 1, cents: 600_00 }
+  "09:00-13:00", "13:00-14:00", false             => Fee { days: 1, cents: 600_00 }
+  "09:00-13:00", "12:59-14:00", false             => Fee { days: 0, cents: 0 }
+  "09:00-13:00", "12:59-14:00", true              => Fee { days: 1, cents: 700_00 }
+  "09:00-13:00 15:00-18:00", "09:00-13:00", false => Fee { days: 1, cents: 600_00 }
+  "09:00-13:00 15:00-18:00", "12:00-16:00", false => Fee { days: 0, cents: 0 }
+  "", "00:00-24:00", false                        => Fee { days: 1, cents: 600_00 }
 }

@@ -1,4 +1,5 @@
 // Short ways for tests to write their inputs. A list of languages is written as in "en fr".
+import ./bookings { Booking, Bookings, Seat }
 import ./conference { Booth, Headcount, Interpreter, Language, Price, Session }
 import ./period { Period }
 import ./routes { Team }
@@ -25,4 +26,15 @@ pub fn session(times: Str, spoken: Str, booths: Str, people: Headcount = 2) -> S
     spoken: languages(spoken),
     booths: languages(booths).map(code => Booth { language: code, people }),
   }
+}
+
+pub fn seat(meeting: Session, booth: Str) -> Seat { Seat.of(meeting, language(booth)) }
+
+// A booking for 8 March 2027.
+pub fn booking(name: Str, fee: Price, take seats: List<Seat>) -> Booking {
+  Booking { interpreter: name, date: period("2027-03-08").date, fee, seats }
+}
+
+pub fn booked(take entries: List<Booking>) -> Bookings {
+  Bookings.of(entries) catch e { panic("{e.message}") }
 }

@@ -1,8 +1,8 @@
-// booths [--relay-cost EUROS] [--save FILE] FILE
+// booths [--relay-cost EUROS] [--booked FILE] [--save FILE] FILE
 import cli
 import io
 import system
-import ./bookings
+import ./bookings { Bookings }
 import ./conference { Price }
 import ./fees
 import ./gaps
@@ -13,11 +13,15 @@ import ./staffing
 data Options {
   file: cli.FileOrDash,     // the sessions and interpreters, as JSON, or - for standard input
   relay_cost: Price = 100,  // the most to pay to avoid one use of relay
+  booked: cli.File?,        // the bookings to keep, as --save wrote them
   save: cli.File?,          // where to write the plan's bookings
 }
 
 Options is cli.Cli {
-  file as "FILE", relay_cost as "--relay-cost EUROS", save as "--save FILE"
+  file as "FILE",
+  relay_cost as "--relay-cost EUROS",
+  booked as "--booked FILE",
+  save as "--save FILE"
 }
 
 const exit_has_gaps = 1
@@ -28,12 +32,18 @@ fn report_error(exit_code: u8, message: Str) -> u8 {
   io.report(exit_code, "booths: {system.unquoted_line(message)}")
 }
 
+fn read_bookings(file: cli.File?) -> Bookings {
+  if file is some(named) { bookings.parse(io.read(named.path())) } else { Bookings.empty() }
+}
+
 fn main() -> u8 {
   // What's printed is the report of the approved plan for the conference that was read.
   claim before io.write_stdout(output) {
     any conference.parse(_) returned parsed {
-      any staffing.staff(staffed_for, _) returned chosen {
-        staffed_for == parsed and output == report.write(chosen, parsed.interpreters).bytes
+      any read_bookings(_) returned held {
+        any staffing.staff(staffed_for, _) returned chosen {
+          staffed_for == parsed and output == report.write(chosen, parsed.interpreters, held).bytes
+        }
       }
     }
   }
@@ -48,10 +58,12 @@ fn main() -> u8 {
     result == if is_lost { 3 } else if is_complete { 0 } else { 1 }
   }
 
-  claim if conference.parse failed _ { result == 2 and io.write_stdout never called }
+  claim if conference.parse failed _ or read_bookings failed _ {
+    result == 2 and io.write_stdout never called
+  }
 
   // An input that's accepted is always planned. Once the options are read, success needs a plan.
-  claim after conference.parse(_) returned _ { io.write_stdout called }
+  claim after conference.parse(_) returned _ { io.write_stdout called or read_bookings failed _ }
   claim if result == 0 { io.write_stdout returned _ or cli.read failed _ }
 
   options = cli.read<Options>("booths") catch e { return cli.report(e) }
@@ -61,13 +73,24 @@ fn main() -> u8 {
 
   input = conference.parse(source) catch e { return report_error(exit_bad_input, e.message) }
 
+  booked = read_bookings(options.booked) catch e {
+    return match e {
+      io.Error(reason) => report_error(exit_bad_input, "{reason}")
+      conference.InvalidInput(invalid) =>
+        report_error(exit_bad_input, "in the bookings, {invalid.message}")
+    }
+  }
+
   plan = staffing.staff(input, options.relay_cost)
-  io.write_stdout(report.write(plan, input.interpreters)) catch e {
+  io.write_stdout(report.write(plan, input.interpreters, booked)) catch e {
     return report_error(exit_output_lost, "the output is incomplete: {e}")
   }
 
   if options.save is some(file) {
-    io.save(file.path(), bookings.write(fees.bookings_of(plan, input.interpreters))) catch e {
+    io.save(
+      file.path(),
+      bookings.write(fees.bookings_of(plan, input.interpreters, booked)),
+    ) catch e {
       return report_error(exit_output_lost, "the bookings weren't saved: {e}")
     }
   }

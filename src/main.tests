@@ -139,3 +139,46 @@ test "a crash or a failing disk leaves the old bookings or the new ones" with sc
     check_all_or_nothing("--save booked.json hearing.json")
   })
 }
+
+test "an owed day is paid, listed and saved, though it has no seat" with scenarios {
+  with_tool(() => {
+    written = `
+      {"bookings": [
+        {"interpreter": "zofia", "date": "2027-03-10", "fee": 0.05, "seats": []},
+        {"interpreter": "Gone", "date": "2027-03-10", "fee": 900, "seats": []},
+        {"interpreter": "Zofia", "date": "2026-12-31", "fee": 800, "seats": []},
+        {"interpreter": "Tom", "date": "2027-03-09", "fee": 500, "seats": []}]}
+      `
+    write_file("booked.json", written)
+    expected = """
+      Tom             2  1120.00
+      Zofia           2   800.05
+      Total              3770.05
+
+      Tom is owed 500.00 for 2027-03-09, with no seat.
+      Zofia is owed 800.00 for 2026-12-31, with no seat.
+      Zofia is owed 0.05 for 2027-03-10, with no seat.
+
+      Language pairs:
+      """
+    for _ in 0..3 {
+      result = run_command("--booked booked.json --save booked.json hearing.json")
+      expect result.exit_code == 0 and result.stdout.contains(expected)
+    }
+  })
+}
+
+test "bad bookings print no plan, save nothing and exit with 2" with scenarios {
+  with_tool(() => {
+    command = "--booked booked.json --save booked.json hearing.json"
+    expect run_command(command)
+      == CommandResult { exit_code: 2, stderr: "booths: \"booked.json\": no such file or folder\n" }
+    expect read_file("booked.json") is none
+
+    write_file("booked.json", hearing)
+    result = run_command(command)
+    expect result.exit_code == 2 and result.stdout == ""
+    expect result.stderr.starts_with("booths: in the bookings, ")
+    expect saved_bookings() == hearing
+  })
+}

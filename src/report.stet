@@ -1,15 +1,16 @@
 // Writes a plan out for the person who books the interpreters.
 import printf
 import unicode
+import ./bookings { Bookings }
 import ./conference { Interpreter, Language }
-import ./fees
+import ./fees { is_paid }
 import ./gaps
-import ./plan { Plan, StaffedSession, sits_in }
+import ./plan { Plan, StaffedSession }
 import ./routes {
   Route, Team, count_able, count_able_by_relay, has_path, people_able, route, weaker_leg,
 }
 
-pub fn write(plan: Plan, interpreters: [Interpreter]) -> Text {
+pub fn write(plan: Plan, interpreters: [Interpreter], booked: Bookings) -> Text {
   var sections = List<Text>()
   for staffed in plan.sessions {
     sections.push(heading("{staffed.session.name}, {staffed.session.when}"))
@@ -20,7 +21,9 @@ pub fn write(plan: Plan, interpreters: [Interpreter]) -> Text {
   }
 
   sections.push(heading("Fees"))
-  sections.push(unicode.format_table(fee_rows(plan, interpreters), [:left, :right, :right]))
+  sections.push(unicode.format_table(fee_rows(plan, interpreters, booked), [:left, :right, :right]))
+  owed = days_without_seats(plan, interpreters, booked)
+  if not owed.is_empty() { sections.push(owed) }
   sections.push(summary(plan))
   sections.join("\n")
 }
@@ -149,15 +152,11 @@ fn gap_list(staffed: StaffedSession, interpreters: [Interpreter]) -> Text {
   explanations.map(line => "! {printf.replace_control_chars(line)}\n").join("")
 }
 
-spec fn is_hired(name: Str, plan: Plan) -> Bool {
-  any staffed in plan.sessions { sits_in(staffed, name) }
-}
-
-fn fee_rows(plan: Plan, interpreters: [Interpreter]) -> List<List<Text>> {
-  claim result.size == 2 + interpreters.count(person => is_hired(person.name, plan))
+fn fee_rows(plan: Plan, interpreters: [Interpreter], booked: Bookings) -> List<List<Text>> {
+  claim result.size == 2 + interpreters.count(person => is_paid(person, plan, booked))
   claim every person in interpreters {
-    if is_hired(person.name, plan) {
-      fee = fees.fee_of(person, plan)
+    if is_paid(person, plan, booked) {
+      fee = fees.fee_of(person, plan, booked)
       any row in result {
         row.size == 3
           and row[0] == person.name
@@ -168,19 +167,29 @@ fn fee_rows(plan: Plan, interpreters: [Interpreter]) -> List<List<Text>> {
   }
 
   claim any total: i128 {
-    total == interpreters.sum(person => fees.fee_of(person, plan).cents)
+    total == interpreters.sum(person => fees.fee_of(person, plan, booked).cents)
       and result[result.size - 1][2] == euros(total)
   }
 
   var rows: List<List<Text>> = [["Interpreter", "Days", "EUR"]], total_cents = i128(0)
   for person in interpreters {
-    fee = fees.fee_of(person, plan)
+    fee = fees.fee_of(person, plan, booked)
     if fee.days > 0 { rows.push([person.name, "{fee.days}", euros(fee.cents)]) }
     total_cents += fee.cents
   }
 
   rows.push(["Total", "", euros(total_cents)])
   rows
+}
+
+fn days_without_seats(plan: Plan, interpreters: [Interpreter], booked: Bookings) -> Text {
+  days = fees.bookings_of(plan, interpreters, booked).filter(day => day.seats.is_empty())
+  lines = days.map(day => {
+    name = printf.replace_control_chars(day.interpreter)
+    "{name} is owed {euros(day.fee.units)} for {day.date}, with no seat.\n"
+  })
+
+  lines.join("")
 }
 
 fn euros(cents: i128) -> Text { "{cents / 100}.{Int(cents % 100).zero_pad(2)}" }
