@@ -40,9 +40,10 @@ fn main() -> u8 {
   // What's printed is the report of the approved plan for the conference that was read.
   claim before io.write_stdout(output) {
     any conference.parse(_) returned parsed {
-      any read_bookings(_) returned held {
+      any read_bookings(file) returned held {
         any staffing.staff(staffed_for, _) returned chosen {
-          staffed_for == parsed and output == report.write(chosen, parsed.interpreters, held).bytes
+          staffed_for == parsed
+            and output == report.write(chosen, parsed.interpreters, held, file is not none).bytes
         }
       }
     }
@@ -82,7 +83,8 @@ fn main() -> u8 {
   }
 
   plan = staffing.staff(input, options.relay_cost)
-  io.write_stdout(report.write(plan, input.interpreters, booked)) catch e {
+  shows_changes = options.booked is not none
+  io.write_stdout(report.write(plan, input.interpreters, booked, shows_changes)) catch e {
     return report_error(exit_output_lost, "the output is incomplete: {e}")
   }
 

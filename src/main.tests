@@ -182,3 +182,32 @@ test "bad bookings print no plan, save nothing and exit with 2" with scenarios {
     expect saved_bookings() == hearing
   })
 }
+
+test "the changes come just before the fees" with scenarios {
+  with_tool(() => {
+    _ = run_command("--save booked.json hearing.json")
+    expect run_command("--booked booked.json hearing.json").stdout
+      == hearing_plan.replace("== Fees", "== Changes ==\n\nNo changes.\n\n== Fees")
+
+    changes = """
+      == Changes ==
+
+      Change     Interpreter  Booth  Session
+      withdrawn  Tom          en     Witness hearing, 2027-03-08 09:30-13:00
+      added      Tim          en     Witness hearing, 2027-03-08 09:30-13:00
+
+      == Fees
+      """
+    expect run_command("--booked booked.json -", input: hearing.replace("Tom", "Tim"))
+      == CommandResult { stdout: hearing_plan.replace("Tom", "Tim").replace("== Fees", changes) }
+  })
+}
+
+test "names in the bookings can't send control characters to the terminal" with scenarios {
+  with_tool(() => {
+    input = hearing.replace("Witness", `\u001b[2J`).replace("Mateo", `\u001b[2J`)
+    _ = run_command("--save booked.json -", input: input)
+    result = run_command("--booked booked.json -", input: input.replace("03-08 09", "03-07 09"))
+    expect result.stdout.contains("[2J is owed 550.00") and not result.stdout.has(0x1b)
+  })
+}

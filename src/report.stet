@@ -2,6 +2,7 @@
 import printf
 import unicode
 import ./bookings { Bookings }
+import ./changes { Change }
 import ./conference { Interpreter, Language }
 import ./fees { is_paid }
 import ./gaps
@@ -10,7 +11,12 @@ import ./routes {
   Route, Team, count_able, count_able_by_relay, has_path, people_able, route, weaker_leg,
 }
 
-pub fn write(plan: Plan, interpreters: [Interpreter], booked: Bookings) -> Text {
+pub fn write(
+  plan: Plan,
+  interpreters: [Interpreter],
+  booked: Bookings,
+  shows_changes: Bool,
+) -> Text {
   var sections = List<Text>()
   for staffed in plan.sessions {
     sections.push(heading("{staffed.session.name}, {staffed.session.when}"))
@@ -18,6 +24,11 @@ pub fn write(plan: Plan, interpreters: [Interpreter], booked: Bookings) -> Text 
     sections.push(unicode.format_table(route_rows(staffed), []))
     problems = gap_list(staffed, interpreters)
     if not problems.is_empty() { sections.push(problems) }
+  }
+
+  if shows_changes {
+    sections.push(heading("Changes"))
+    sections.push(change_table(changes.find(plan, interpreters, booked)))
   }
 
   sections.push(heading("Fees"))
@@ -150,6 +161,34 @@ fn gap_list(staffed: StaffedSession, interpreters: [Interpreter]) -> Text {
 
   explanations = gaps.find(staffed).map(gap => gap.explain(staffed.session, interpreters))
   explanations.map(line => "! {printf.replace_control_chars(line)}\n").join("")
+}
+
+fn change_table(found: [Change]) -> Text {
+  if found.is_empty() { "No changes.\n" } else { unicode.format_table(change_rows(found), []) }
+}
+
+fn change_rows(found: [Change]) -> List<List<Text>> {
+  claim result.size == 1 + found.size
+  claim every at, change in found {
+    row = result[1 + at]
+    row.size == 4
+      and row[0] == change.kind.name
+      and row[1] == change.place.interpreter
+      and row[2] == change.place.seat.booth.code
+  }
+
+  var rows: List<List<Text>> = [["Change", "Interpreter", "Booth", "Session"]]
+  for change in found {
+    seat = change.place.seat
+    rows.push([
+      change.kind.name,
+      change.place.interpreter,
+      "{seat.booth}",
+      "{seat.session}, {seat.when}",
+    ])
+  }
+
+  rows
 }
 
 fn fee_rows(plan: Plan, interpreters: [Interpreter], booked: Bookings) -> List<List<Text>> {
