@@ -1,5 +1,6 @@
 // One day's teams while they're being chosen. It's a compact copy of the day, with numbers in place
 // of names, that's quick to change and to score.
+import ./bookings { Bookings, Seat, SeatKey }
 import ./conference { Interpreter, Language, Price, Session }
 import ./period { Period }
 
@@ -11,7 +12,8 @@ type LanguageId = Size
 pub data Score {
   empty_booths: Int = 0,
   uncovered_pairs: Int = 0,
-  cents: i128 = 0,  // The fees, and the cost of the relays.
+  lost_seats: Int = 0,  // Leaves out the booked seats that no plan could keep.
+  cents: i128 = 0,      // The fees, and the cost of the relays.
   relays: Int = 0,
 }
 
@@ -20,6 +22,7 @@ pub Score is Ordered
 fn Score.add(edit self, other: Score) {
   @empty_booths += other.empty_booths
   @uncovered_pairs += other.uncovered_pairs
+  @lost_seats += other.lost_seats
   @cents += other.cents
   @relays += other.relays
 }
@@ -27,6 +30,7 @@ fn Score.add(edit self, other: Score) {
 pub type DraftBooth {
   pub readonly people: Int,
   pub readonly candidates: List<PersonId>,  // They list the language, and aren't away.
+  pub readonly booked: List<PersonId>,      // The candidates who are booked for it.
   pub readonly team: List<PersonId> = [],
   when: Period,
   room: Size,
@@ -45,7 +49,7 @@ type Room {
 
 pub type Person {
   pub readonly booths: List<BoothId> = [],
-  fee_cents: Int,
+  fee_cents: Int,  // It's 0 if the day is owed to them anyway.
   understands: List<LanguageId>,
 }
 
@@ -55,14 +59,34 @@ pub type Draft {
   rooms: List<Room>,
   relay_cents: i128,
   fees_cents: i128 = 0,
+  lost_seats: Int,
 }
 
-// The sessions are all on one day. Every booth starts empty.
-pub fn Draft.new(sessions: [Session], interpreters: [Interpreter], relay_cost: Price) -> Draft {
+// The sessions are all on one day, which `booked` may go beyond. Every booth starts empty.
+pub fn Draft.new(
+  sessions: [Session],
+  interpreters: [Interpreter],
+  relay_cost: Price,
+  booked: Bookings,
+) -> Draft {
   var languages = List<Language>()
   for session in sessions {
     for language in session.spoken { languages.push_unique(language) }
     for booth in session.booths { languages.push_unique(booth.language) }
+  }
+
+  var people = List<Person>(), holders = Map<SeatKey, List<PersonId>>()
+  for id, person in interpreters {
+    owed = booked.owed_to(person).filter(entry => entry.date == sessions[0].when.date)
+    people.push(Person {
+      fee_cents: if owed.is_empty() { person.day_fee.units } else { 0 },
+      understands: ids_of(person.understands, languages),
+    })
+
+    // A day that has lapsed has no seat that could be kept.
+    for entry in owed {
+      for seat in entry.seats { holders.get_or_insert(seat.key(), []).push(id) }
+    }
   }
 
   var booths = List<DraftBooth>(), rooms = List<Room>()
@@ -74,8 +98,10 @@ pub fn Draft.new(sessions: [Session], interpreters: [Interpreter], relay_cost: P
         if person.can_work(booth.language, session.when) { candidates.push(id) }
       }
 
+      held_by = holders.get(Seat.of(session, booth.language).key()) else []
       booths.push(DraftBooth {
         people: booth.people,
+        booked: held_by.filter(id => candidates.has(id)),
         candidates,
         when: session.when,
         room,
@@ -94,12 +120,8 @@ pub fn Draft.new(sessions: [Session], interpreters: [Interpreter], relay_cost: P
     })
   }
 
-  people = interpreters.map(person => Person {
-    fee_cents: person.day_fee.units,
-    understands: ids_of(person.understands, languages),
-  })
-
-  Draft { booths, people, rooms, relay_cents: relay_cost.units }
+  lost_seats = booths.sum(booth => booth.booked.size)
+  Draft { booths, people, rooms, relay_cents: relay_cost.units, lost_seats }
 }
 
 // Leaves out the languages that play no part in the day.
@@ -120,6 +142,7 @@ pub fn Draft.booths_beside(self, booth: BoothId) -> List<BoothId> {
 
 pub fn Draft.seat(edit self, person: PersonId, booth: BoothId) {
   @fees_cents += @extra_fee_cents(person)
+  if @booths[booth].booked.has(person) { @lost_seats -= 1 }
   @people[person].booths.push(booth)
   @booths[booth].team.push(person)
   for language in @people[person].understands { @booths[booth].understood_by[language] += 1 }
@@ -129,13 +152,14 @@ pub fn Draft.seat(edit self, person: PersonId, booth: BoothId) {
 pub fn Draft.unseat(edit self, person: PersonId, booth: BoothId) {
   @people[person].booths.retain(other => other != booth)
   @fees_cents -= @extra_fee_cents(person)
+  if @booths[booth].booked.has(person) { @lost_seats += 1 }
   @booths[booth].team.retain(other => other != person)
   for language in @people[person].understands { @booths[booth].understood_by[language] -= 1 }
   @rooms[@booths[booth].room].score = none
 }
 
 pub fn Draft.score(edit self) -> Score {
-  var total = Score { cents: @fees_cents }
+  var total = Score { lost_seats: @lost_seats, cents: @fees_cents }
   for room in 0..@rooms.size {
     score = @rooms[room].score else @score_room(@rooms[room])
     @rooms[room].score = score
@@ -145,18 +169,21 @@ pub fn Draft.score(edit self) -> Score {
   total
 }
 
-// Ranks the people who could join a booth, by that session's score with them, and any new fee.
+// Ranks the people who could join a booth, by that session's score with them, any new fee and any
+// booking that it would keep.
 pub fn Draft.score_with(edit self, person: PersonId, booth: BoothId) -> Score {
   for language in @people[person].understands { @booths[booth].understood_by[language] += 1 }
   var score = @score_paths(@rooms[@booths[booth].room])
   for language in @people[person].understands { @booths[booth].understood_by[language] -= 1 }
 
   if @needs_relay(person, booth) { score.add(@score_relays(1)) }
+  if @booths[booth].booked.has(person) { score.lost_seats -= 1 }
   score.cents += @extra_fee_cents(person)
   score
 }
 
-// What `score_with` would give for someone who understood everything and charged nothing.
+// What `score_with` would give for someone who understood everything, charged nothing and
+// wasn't booked.
 pub fn Draft.score_with_ideal_person(edit self, booth: BoothId) -> Score {
   for edit count in @booths[booth].understood_by { count += 1 }
   score = @score_paths(@rooms[@booths[booth].room])

@@ -41,8 +41,9 @@ fn main() -> u8 {
   claim before io.write_stdout(output) {
     any conference.parse(_) returned parsed {
       any read_bookings(file) returned held {
-        any staffing.staff(staffed_for, _) returned chosen {
+        any staffing.staff(staffed_for, _, kept) returned chosen {
           staffed_for == parsed
+            and identical(kept, held)
             and output == report.write(chosen, parsed.interpreters, held, file is not none).bytes
         }
       }
@@ -53,7 +54,7 @@ fn main() -> u8 {
   claim before io.save(_, _, _) { io.write_stdout returned _ }
 
   // The exit code says whether the plan was printed and saved, and then whether it has gaps.
-  claim every staffing.staff(_, _) returned chosen {
+  claim every staffing.staff(_, _, _) returned chosen {
     is_complete = chosen.sessions.all(staffed => gaps.is_complete(staffed))
     is_lost = not io.write_stdout returned _ or io.save failed _
     result == if is_lost { 3 } else if is_complete { 0 } else { 1 }
@@ -82,7 +83,7 @@ fn main() -> u8 {
     }
   }
 
-  plan = staffing.staff(input, options.relay_cost)
+  plan = staffing.staff(input, options.relay_cost, booked)
   shows_changes = options.booked is not none
   io.write_stdout(report.write(plan, input.interpreters, booked, shows_changes)) catch e {
     return report_error(exit_output_lost, "the output is incomplete: {e}")

@@ -2,6 +2,7 @@
 // from the rules in NOTES.md, and calls none of the program's code.
 import random
 import time
+import ./bookings { Booking, Seat }
 import ./conference { Conference, Interpreter, Language, Price, Session }
 import ./fixtures { period, person, session }
 import ./period as periods { Period }
@@ -9,8 +10,8 @@ import ./period as periods { Period }
 // The people in the booth of one language, in one session.
 pub data Seating { session: Size, language: Language, members: List<Interpreter> }
 
-// Empty booths, uncovered pairs, cents, and uses of relay.
-pub type Badness = (Int, Int, Int, Int)
+// Empty booths, uncovered pairs, booked seats lost, cents, and uses of relay.
+pub type Badness = (Int, Int, Int, Int, Int)
 
 fn is_direct(seatings: [Seating], at: Size, source: Language, target: Language) -> Bool {
   seatings.any(booth => {
@@ -21,7 +22,12 @@ fn is_direct(seatings: [Seating], at: Size, source: Language, target: Language) 
 }
 
 // Returns none if somebody has no work.
-pub fn badness(conference: Conference, seatings: [Seating], relay_cents: Int) -> Badness? {
+pub fn badness(
+  conference: Conference,
+  booked: [Booking],
+  seatings: [Seating],
+  relay_cents: Int,
+) -> Badness? {
   var uncovered = 0, relays = 0
   for booth in seatings {
     sources = conference.sessions[booth.session].spoken.filter(source => source != booth.language)
@@ -50,13 +56,25 @@ pub fn badness(conference: Conference, seatings: [Seating], relay_cents: Int) ->
     if has_work.has(false) { return none }
   }
 
-  fees =
-    conference.interpreters.sum(one => one.day_fee.units * days_worked(conference, seatings, one))
+  fees = conference.interpreters.sum(one => cents_paid(conference, booked, seatings, one))
+  lost = booked.sum(entry => entry.seats.count(seat => not seatings.any(booth => {
+    meeting = conference.sessions[booth.session]
+    meeting.name == seat.session
+      and meeting.when == seat.when
+      and booth.language == seat.booth
+      and booth.members.any(member => member.name == entry.interpreter)
+  })))
+
   empty = seatings.count(booth => booth.members.is_empty())
-  (empty, uncovered, fees + relays * relay_cents, relays)
+  (empty, uncovered, lost, fees + relays * relay_cents, relays)
 }
 
-pub fn days_worked(conference: Conference, seatings: [Seating], one: Interpreter) -> Int {
+pub fn cents_paid(
+  conference: Conference,
+  booked: [Booking],
+  seatings: [Seating],
+  one: Interpreter,
+) -> Int {
   var dates = List<time.Date>()
   for booth in seatings {
     if booth.members.has(one) {
@@ -64,7 +82,17 @@ pub fn days_worked(conference: Conference, seatings: [Seating], one: Interpreter
     }
   }
 
-  dates.size
+  var cents = 0
+  for entry in booked {
+    if entry.interpreter != one.name { continue }
+    withdrawn =
+      entry.seats.count(seat => not one.away.all(absence => are_apart(absence, seat.when)))
+    if withdrawn > 0 and withdrawn == entry.seats.size { continue }
+    cents += entry.fee.units
+    dates.retain(date => date != entry.date)
+  }
+
+  cents + one.day_fee.units * dates.size
 }
 
 pub fn are_apart(first: Period, second: Period) -> Bool {
@@ -72,7 +100,12 @@ pub fn are_apart(first: Period, second: Period) -> Bool {
 }
 
 // The least badness of any plan that begins with these booths.
-pub fn least_badness(conference: Conference, seatings: [Seating], relay_cents: Int) -> Badness? {
+pub fn least_badness(
+  conference: Conference,
+  booked: [Booking],
+  seatings: [Seating],
+  relay_cents: Int,
+) -> Badness? {
   for at, meeting in conference.sessions {
     booth = meeting.booths.get(seatings.count(done => done.session == at)) else continue
     able = conference.interpreters.filter(one => {
@@ -87,12 +120,12 @@ pub fn least_badness(conference: Conference, seatings: [Seating], relay_cents: I
     return teams
       .filter_map(members => {
         next = Seating { session: at, language: booth.language, members }
-        least_badness(conference, seatings + [next], relay_cents)
+        least_badness(conference, booked, seatings + [next], relay_cents)
       })
       .min()
   }
 
-  badness(conference, seatings, relay_cents)
+  badness(conference, booked, seatings, relay_cents)
 }
 
 fn subsets(people: [Interpreter]) -> List<List<Interpreter>> {
@@ -110,7 +143,7 @@ pub fn small_conference(seed: Int) -> Conference {
   while booths_left > 0 {
     booths = rng.between(1, min(booths_left, 4))
     booths_left -= booths
-    sessions.push(some_session(edit rng, dates, booths))
+    sessions.push(Session { ..some_session(edit rng, dates, booths), name: "S{sessions.size}" })
   }
 
   for number in 0..rng.between(5, 10) {
@@ -123,6 +156,35 @@ pub fn small_conference(seed: Int) -> Conference {
   }
 
   Conference { sessions, interpreters }
+}
+
+// Bookings as someone might write them by hand, with no regard for who can sit where, or how many.
+// Some are for people or sessions that aren't in the conference.
+pub fn some_bookings(conference: Conference, seed: Int) -> List<Booking> {
+  var rng = random.new(seed +% 1), booked = List<Booking>()
+  chance = [0.1, 0.3, 0.6][rng.below(3)]
+  for name in conference.interpreters.map(one => one.name) + ["Gone"] {
+    for date, sessions in conference.sessions.group_by(meeting => meeting.when.date) {
+      if rng.chance(0.3) { continue }
+      var seats = List<Seat>()
+      for meeting in sessions {
+        for booth in meeting.booths {
+          if not rng.chance(chance) { continue }
+          title = if rng.chance(0.1) { "Dropped {meeting.name}" } else { meeting.name }
+          seats.push(Seat { session: title, when: meeting.when, booth: booth.language })
+        }
+      }
+
+      booked.push(Booking {
+        interpreter: name,
+        date,
+        fee: Price.units(rng.below(10) * 100_00),
+        seats,
+      })
+    }
+  }
+
+  booked
 }
 
 fn some_session(edit rng: random.Rng, dates: [Str], booth_count: Size) -> Session {

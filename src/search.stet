@@ -48,7 +48,21 @@ fn run(take draft: Draft, seed: Int) -> Outcome {
   }
 
   var search = Search { draft, rng: random.new(seed), fillable }
+  search.seat_booked_people()
   search.climb()
+}
+
+// The search starts from the bookings, so it ends with them unless it finds something better.
+fn Search.seat_booked_people(edit self) {
+  for booth in copy @fillable {
+    for person in copy @draft.booths[booth].booked {
+      if @draft.booths[booth].vacancies() > 0 and @draft.clash(person, booth) is none {
+        @seat(person, booth)
+      }
+    }
+  }
+
+  if not @changes.is_empty() { @repair() }
 }
 
 fn Search.climb(edit self) -> Outcome {
@@ -100,7 +114,9 @@ fn Search.disturb(edit self) {
 
 // Seats any candidate, however busy or expensive. Returns a booth that they had to leave.
 fn Search.force_someone_into(edit self, booth: BoothId) -> BoothId? {
-  person = @pick(@draft.booths[booth].candidates)
+  displaced = @draft.booths[booth].booked.filter(id => not @draft.booths[booth].team.has(id))
+  is_return = not displaced.is_empty() and @rng.chance(0.5)
+  person = if is_return { @pick(displaced) } else { @pick(@draft.booths[booth].candidates) }
   var robbed: BoothId? = none
   while @draft.clash(person, booth) is some(other) {
     @unseat(person, other)
@@ -167,9 +183,9 @@ fn Search.find_best(edit self, free: [PersonId], booth: BoothId) -> Size {
   ideal = @draft.score_with_ideal_person(booth)
   var best = 0, best_score = @draft.score_with(free[0], booth)
   for at in 1..free.size {
-    // Most people's fees rule them out, whatever they understand.
+    // Unless they're booked here, most people's fees rule them out, whatever they understand.
     at_best = Score { ..ideal, cents: ideal.cents + @draft.extra_fee_cents(free[at]) }
-    if at_best >= best_score { continue }
+    if at_best >= best_score and not @draft.booths[booth].booked.has(free[at]) { continue }
 
     score = @draft.score_with(free[at], booth)
     if score < best_score { (best, best_score) = (at, score) }

@@ -1,5 +1,6 @@
 // Turns a conference into a plan. Fees are by the day and no session passes midnight, so each day
 // is a problem of its own.
+import ./bookings { Bookings }
 import ./conference { Conference, Price, has_distinct_names }
 import ./draft { Draft }
 import ./plan { Plan, StaffedSession, approve, belongs_to }
@@ -7,7 +8,7 @@ import ./routes { Team }
 import ./search
 
 // `relay_cost` is the most that's worth paying to avoid one use of relay.
-pub fn staff(conference: Conference, relay_cost: Price) -> Plan {
+pub fn staff(conference: Conference, relay_cost: Price, booked: Bookings) -> Plan {
   // The rules of a plan and its fees tell people apart by name.
   proved require has_distinct_names(conference.interpreters)
   claim belongs_to(conference, result.sessions)
@@ -20,13 +21,14 @@ pub fn staff(conference: Conference, relay_cost: Price) -> Plan {
     }
   }
 
-  approve(conference, propose(conference, relay_cost)) else panic("the chosen teams break a rule")
+  approve(conference, propose(conference, relay_cost, booked))
+    else panic("the chosen teams break a rule")
 }
 
-fn propose(conference: Conference, relay_cost: Price) -> List<StaffedSession> {
+fn propose(conference: Conference, relay_cost: Price, booked: Bookings) -> List<StaffedSession> {
   var proposal = conference.sessions.map(session => StaffedSession { session, teams: [] })
   for date, sessions in conference.sessions.group_by(session => session.when.date) {
-    teams = search.choose_teams(Draft(sessions, conference.interpreters, relay_cost))
+    teams = search.choose_teams(Draft(sessions, conference.interpreters, relay_cost, booked))
     var booth_id = 0
     for edit staffed in proposal {
       if staffed.session.when.date != date { continue }

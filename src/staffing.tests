@@ -1,10 +1,16 @@
+import ./bookings { Booking }
 import ./conference { Interpreter, Session }
-import ./fixtures { period, person, session }
+import ./fixtures { booked, booking, period, person, seat, session }
 import ./model
 
 // The names in each booth, as in "Ana Blas | Chloé Didier".
-fn chosen(sessions: [Session], interpreters: [Interpreter], relay_cost: Price = 100) -> Text {
-  plan = staff(Conference { sessions, interpreters }, relay_cost)
+fn chosen(
+  sessions: [Session],
+  interpreters: [Interpreter],
+  relay_cost: Price = 100,
+  held: [Booking] = [],
+) -> Text {
+  plan = staff(Conference { sessions, interpreters }, relay_cost, booked(held))
   teams = plan.sessions.flat_map(staffed => staffed.teams)
   teams.map(team => team.members.map(member => member.name).join(" ")).join(" | ")
 }
@@ -79,21 +85,55 @@ test "relay isn't used when a direct path costs no more than it's worth" {
   expect chosen([session("09:00-13:00", "pl", "es en", 1)], people, relay_cost) == "Ana | Zofia"
 }
 
-fn is_best_possible(seed: Int) -> Bool {
-  conference = model.small_conference(seed)
-  relay_cost = Price.units([0, 100_00, 150_00, 5000_00][seed.floor_mod(4)])
+test "a booked person isn't replaced to save money or relay" {
+  hearing = session("09:00-13:00", "pl", "es en", 1)
+  people = [person("Ana", "pl", "es"), person("Emily", "es", "en"), person("Zofia", "pl", "en", 0)]
+  held = [booking("Emily", 500, [seat(hearing, "en")])]
+  expect chosen([hearing], people, 5000, held) == "Ana | Emily"
+}
+
+test "a booked person is replaced to cover a pair" {
+  hearing = session("09:00-13:00", "en pl", "es", 1)
+  people = [person("Ana", "en", "es"), person("Dorota", "en pl", "es", 9000)]
+  expect chosen([hearing], people, held: [booking("Ana", 500, [seat(hearing, "es")])]) == "Dorota"
+}
+
+test "someone who is owed the day is seated before anyone who would cost more" {
+  hearing = session("09:00-13:00", "en", "es")
+  expect chosen([hearing], spanish_speakers(), held: [booking("Ana", 9000, [])]) == "Ana Blas"
+}
+
+test "of three who are booked for a booth of two, two are kept" {
+  hearing = session("09:00-13:00", "en", "es")
+  people = spanish_speakers() + [person("Dario", "en", "es", 0)]
+  held = spanish_speakers().map(one => booking(one.name, 500, [seat(hearing, "es")]))
+  names = chosen([hearing], people, held: held)
+  expect names.words().count() == 2 and not names.contains("Dario")
+}
+
+fn some_relay_cost(seed: Int) -> Price {
+  Price.units([0, 100_00, 150_00, 5000_00][seed.floor_mod(4)])
+}
+
+fn is_best_possible(conference: Conference, held: [Booking], relay_cost: Price) -> Bool {
   var seatings = List<model.Seating>()
-  for at, staffed in staff(conference, relay_cost).sessions {
+  for at, staffed in staff(conference, relay_cost, booked(held)).sessions {
     for team in staffed.teams {
       seatings.push(model.Seating { session: at, language: team.language, members: team.members })
     }
   }
 
-  model.badness(conference, seatings, relay_cost.units)
-    == model.least_badness(conference, [], relay_cost.units)
+  model.badness(conference, held, seatings, relay_cost.units)
+    == model.least_badness(conference, held, [], relay_cost.units)
 }
 
 test "for a small conference, no plan is better than the one that's chosen" (seed: Int) {
   set_time_limit(120s)
-  expect is_best_possible(seed)
+  expect is_best_possible(model.small_conference(seed), [], some_relay_cost(seed))
+}
+
+test "nor is any better when there are bookings" (seed: Int) {
+  set_time_limit(120s)
+  conference = model.small_conference(seed)
+  expect is_best_possible(conference, model.some_bookings(conference, seed), some_relay_cost(seed))
 }
