@@ -83,6 +83,7 @@ def check_seed(seed):
     return result.stdout
 
 
-outputs = [check_seed(seed) for seed in range(int(sys.argv[1]) if sys.argv[1:] else 1000)]
-for kind in KINDS:
-    assert any(re.search(kind, output) for output in outputs), f"no plan had {kind}"
+if __name__ == "__main__":
+    outputs = [check_seed(seed) for seed in range(int(sys.argv[1]) if sys.argv[1:] else 1000)]
+    for kind in KINDS:
+        assert any(re.search(kind, output) for output in outputs), f"no plan had {kind}"

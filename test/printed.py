@@ -9,7 +9,7 @@ import re
 import subprocess
 from collections import Counter
 from decimal import Decimal
-from itertools import combinations
+from itertools import combinations, product
 
 
 def run(conference, *options):
@@ -140,20 +140,92 @@ def check_empty_booths(session, teams, people, seats):
             assert len(free) < booth["people"], f"{free} could fill the {language} booth"
 
 
-def check_fees(table, seats, people):
+def key(name):
+    """The scripts vary only the case and the spacing of names."""
+    return " ".join(name.lower().split())
+
+
+def places(bookings):
+    return [(entry["interpreter"], seat["booth"].lower(), seat["session"], seat["when"])
+            for entry in bookings for seat in entry["seats"]]
+
+
+def place_key(place):
+    return tuple(key(part) for part in place)
+
+
+def has_withdrawn(name, when, people):
+    return all(any(overlap(absence, when) for absence in person.get("away", []))
+               for person in people.values() if key(person["name"]) == key(name))
+
+
+def check_changes(table, planned, people, booked):
+    kept = {place_key(place) for place in planned} & {place_key(place) for place in places(booked)}
+    changes = [("withdrawn" if has_withdrawn(place[0], place[3], people) else "released", place)
+               for place in places(booked)] + [("added", place) for place in planned]
+    wanted = [[kind, place[0], place[1], f"{place[2]}, {place[3]}"]
+              for kind, place in changes if place_key(place) not in kept]
+    header = ["Change", "Interpreter", "Booth", "Session"]
+    expect(rows(table), [header] + wanted if wanted else [["No changes."]])
+
+
+def count_uncovered(session, teams):
+    return sum(not has_path(teams, source, target)
+               for source in session["spoken"] for target in teams)
+
+
+def check_lost_seats(session, teams, people, seats, booked):
+    """A booked person who is free mustn't give way to an unbooked one, unless that closes a gap."""
+    busy = {name for name, when in seats if overlap(when, session["when"])}
+    held = {place_key(place) for place in places(booked)}
+    for language, team in teams.items():
+        def is_booked(person):
+            return place_key((person["name"], language, session["name"], session["when"])) in held
+
+        free = [person for name, person in people.items() if name not in busy
+                and is_booked(person) and is_available(person, language, session)]
+        for person, member in product(free, [member for member in team if not is_booked(member)]):
+            other = {**teams, language: [person if one is member else one for one in team]}
+            if all(works_from(one, target, session, other)
+                   for target in other for one in other[target]):
+                assert count_uncovered(session, other) > count_uncovered(session, teams), (
+                    f"{person['name']} could have kept the seat that {member['name']} has")
+
+
+def paid_days(planned, people, booked):
+    """Returns the entries that should be saved."""
+    entries = []
+    for name, person in people.items():
+        seats = [{"session": session, "when": when, "booth": booth}
+                 for holder, booth, session, when in planned if holder == name]
+        fees = {date_of(seat["when"]): person["day_fee"] for seat in seats}
+        for entry in booked:
+            if key(entry["interpreter"]) == key(name):
+                withdrawn = [has_withdrawn(name, seat["when"], people) for seat in entry["seats"]]
+                if not (withdrawn and all(withdrawn)):
+                    fees[entry["date"]] = entry["fee"]
+        entries += [{"interpreter": name, "date": date, "fee": fees[date],
+                     "seats": [seat for seat in seats if date_of(seat["when"]) == date]}
+                    for date in sorted(fees)]
+    return entries
+
+
+def check_fees(table, days, people):
     """Returns the total."""
     wanted, total = [["Interpreter", "Days", "EUR"]], 0
-    for name, person in people.items():
-        if days := len({date_of(when) for holder, when in seats if holder == name}):
-            fee = days * Decimal(str(person["day_fee"]))
-            wanted.append([name, str(days), f"{fee:.2f}"])
-            total += fee
+    for name in people:
+        if fees := [Decimal(str(day["fee"])) for day in days if day["interpreter"] == name]:
+            wanted.append([name, str(len(fees)), f"{sum(fees):.2f}"])
+            total += sum(fees)
     expect(rows(table), wanted + [["Total", f"{total:.2f}"]])
     return total
 
 
-def check(conference, result):
-    """Returns the total of the fees, and the number of relayed pairs."""
+def check(conference, result, booked=None, saved=None):
+    """Returns the total of the fees, and the number of relayed pairs.
+
+    `booked` has the entries that the run read, and `saved` those that it wrote.
+    """
     assert result.stdout, result.stderr
     people = {person["name"]: person for person in conference["interpreters"]}
     blocks = iter(result.stdout.split("\n\n"))
@@ -169,12 +241,26 @@ def check(conference, result):
 
     for session, teams in staffed:
         check_empty_booths(session, teams, people, seats)
+        check_lost_seats(session, teams, people, seats, booked or [])
 
     for (name, when), (other_name, other_when) in combinations(seats, 2):
         assert name != other_name or not overlap(when, other_when), f"{name} is booked twice"
 
+    planned = [(person["name"], language, session["name"], session["when"])
+               for session, teams in staffed for language in teams for person in teams[language]]
+    if booked is not None:
+        expect(next(blocks), "== Changes ==")
+        check_changes(next(blocks), planned, people, booked)
+
+    days = paid_days(planned, people, booked or [])
+    if saved is not None:
+        expect(saved, days)
     expect(next(blocks), "== Fees ==")
-    total = check_fees(next(blocks), seats, people)
+    total = check_fees(next(blocks), days, people)
+    if owed := [f"{day['interpreter']} is owed {day['fee']:.2f} for {day['date']}, with no seat."
+                for day in days if not day["seats"]]:
+        expect(next(blocks).splitlines(), owed)
+
     kinds = Counter(cell.split()[0].rstrip("*") for cell in cells)
     expect(list(blocks), [
         f"Language pairs: {kinds['direct']} direct, {kinds['via']} by relay, "

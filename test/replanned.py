@@ -1,0 +1,105 @@
+#!/usr/bin/env python3
+"""Changes drawn conferences and plans them again, and checks all that's printed and saved.
+
+To try more seeds, pass a count: PROGRAM=tmp/booths test/replanned.py 5000
+"""
+import json
+import os
+import random
+import re
+import sys
+import tempfile
+
+import drawn
+import printed
+
+# The draws have to reach each of these.
+KINDS = [r"\nwithdrawn", r"\nreleased", r"\nadded", r"No changes", r"no seat\.\n.* is owed",
+         r"\nreleased +[A-Z]{3}", r"\A[^!]*\nreleased[^!]*\Z"]
+
+
+def change_conference(rng, conference, title):
+    sessions, people = conference["sessions"], conference["interpreters"]
+    languages = sorted({language for session in sessions for language in session["spoken"]}
+                       | {booth["language"] for session in sessions for booth in session["booths"]})
+    people[:] = [person for person in people if rng.random() < 0.9]
+    for person in people:
+        if rng.random() < 0.15:
+            absence = rng.choice(drawn.DATES) + rng.choice(drawn.TIMES)
+            person["away"] = rng.choice([[], [absence], [rng.choice(sessions)["when"]]])
+        if rng.random() < 0.3:
+            person["day_fee"] = rng.randrange(100_000) / 100
+    people.insert(0, drawn.draw_person(rng, f"Newcomer {title}", languages, drawn.DATES))
+
+    session = rng.choice(sessions)
+    change = rng.choice(["add", "drop", "move", "resize", "none"])
+    if change == "add":
+        sessions.append(drawn.draw_session(rng, f"Extra {title}", languages, drawn.DATES))
+    elif change == "drop" and len(sessions) > 1:
+        sessions.remove(session)
+    elif change == "move":
+        session["when"] = printed.date_of(session["when"]) + rng.choice(drawn.TIMES)
+    elif change == "resize":
+        rng.choice(session["booths"])["people"] = rng.randint(1, 3)
+
+
+def edit_by_hand(rng, booked):
+    """Reorders and respells the entries, and gives some of them someone else's seat as well."""
+    rng.shuffle(booked)
+    for entry in booked:
+        other = rng.choice(booked)
+        if other["date"] == entry["date"] and rng.random() < 0.3:
+            entry["seats"] += [seat for seat in other["seats"] if seat not in entry["seats"]]
+    for entry in booked:
+        if rng.random() < 0.5:
+            entry["interpreter"] = entry["interpreter"].upper()
+            entry["seats"] = [{field: text.upper() for field, text in seat.items()}
+                              for seat in entry["seats"]]
+
+
+def plan(conference, booked, options):
+    """Returns the output and the saved entries."""
+    with tempfile.TemporaryDirectory() as folder:
+        path = os.path.join(folder, "booked.json")
+        if booked is not None:
+            with open(path, "w") as file:
+                json.dump({"bookings": booked}, file)
+            options = options + ["--booked", path]
+        result = printed.run(conference, *options, "--save", path)
+        with open(path, encoding="utf-8") as file:
+            saved = json.load(file)["bookings"]
+    try:
+        printed.check(conference, result, booked, saved)
+    except Exception:
+        print(*options, json.dumps(conference), json.dumps(booked), "\n" + result.stdout)
+        raise
+    return result.stdout, saved
+
+
+def gaps(output):
+    return output.count("EMPTY"), output.count("UNCOVERED")
+
+
+def check_seed(seed):
+    """Returns the outputs."""
+    rng = random.Random(seed)
+    conference, booked, outputs = drawn.draw_conference(rng), None, []
+    for turn in range(3):
+        output, booked = plan(conference, booked, ["--relay-cost", rng.choice(["0", "100"])])
+
+        # With the same input, only closing a gap may change anything, whatever relay costs.
+        again, saved = plan(conference, booked, ["--relay-cost", rng.choice(["0", "5000"])])
+        if not gaps(again) < gaps(output):
+            assert saved == booked and "No changes." in again, f"seed {seed} changed by itself"
+
+        outputs += [output, again]
+        change_conference(rng, conference, turn)
+        if rng.random() < 0.3:
+            edit_by_hand(rng, booked)
+    return outputs
+
+
+seeds = range(int(sys.argv[1]) if sys.argv[1:] else 120)
+outputs = [output for seed in seeds for output in check_seed(seed)]
+for kind in KINDS:
+    assert any(re.search(kind, output) for output in outputs), f"no plan had {kind}"
