@@ -1,6 +1,6 @@
 // One day's teams while they're being chosen. It's a compact copy of the day, with numbers in place
 // of names, that's quick to change and to score.
-import ./bookings { Bookings, Seat, SeatKey }
+import ./bookings { Booking, Seat, SeatKey }
 import ./conference { Interpreter, Language, Price, Session }
 import ./period { Period }
 
@@ -62,12 +62,13 @@ pub type Draft {
   lost_seats: Int,
 }
 
-// The sessions are all on one day, which `booked` may go beyond. Every booth starts empty.
+// The sessions are all on one day, and `owed` has that day's bookings. It can leave out those that
+// have lapsed, as none of their seats could be kept. Every booth starts empty.
 pub fn Draft.new(
   sessions: [Session],
   interpreters: [Interpreter],
   relay_cost: Price,
-  booked: Bookings,
+  owed: Map<PersonId, Booking>,
 ) -> Draft {
   var languages = List<Language>()
   for session in sessions {
@@ -75,18 +76,9 @@ pub fn Draft.new(
     for booth in session.booths { languages.push_unique(booth.language) }
   }
 
-  var people = List<Person>(), holders = Map<SeatKey, List<PersonId>>()
-  for id, person in interpreters {
-    owed = booked.owed_to(person).filter(entry => entry.date == sessions[0].when.date)
-    people.push(Person {
-      fee_cents: if owed.is_empty() { person.day_fee.units } else { 0 },
-      understands: ids_of(person.understands, languages),
-    })
-
-    // A day that has lapsed has no seat that could be kept.
-    for entry in owed {
-      for seat in entry.seats { holders.get_or_insert(seat.key(), []).push(id) }
-    }
+  var holders = Map<SeatKey, List<PersonId>>()
+  for id, entry in owed {
+    for seat in entry.seats { holders.get_or_insert(seat.key(), []).push(id) }
   }
 
   var booths = List<DraftBooth>(), rooms = List<Room>()
@@ -119,6 +111,11 @@ pub fn Draft.new(
       end_booth: booths.size,
     })
   }
+
+  people = List.filled_by(interpreters.size, id => Person {
+    fee_cents: if owed.has(id) { 0 } else { interpreters[id].day_fee.units },
+    understands: ids_of(interpreters[id].understands, languages),
+  })
 
   lost_seats = booths.sum(booth => booth.booked.size)
   Draft { booths, people, rooms, relay_cents: relay_cost.units, lost_seats }

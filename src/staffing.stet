@@ -1,8 +1,9 @@
 // Turns a conference into a plan. Fees are by the day and no session passes midnight, so each day
 // is a problem of its own.
-import ./bookings { Bookings }
+import time
+import ./bookings { Booking, Bookings }
 import ./conference { Conference, Price, has_distinct_names }
-import ./draft { Draft }
+import ./draft { Draft, PersonId }
 import ./plan { Plan, StaffedSession, approve, belongs_to }
 import ./routes { Team }
 import ./search
@@ -26,9 +27,17 @@ pub fn staff(conference: Conference, relay_cost: Price, booked: Bookings) -> Pla
 }
 
 fn propose(conference: Conference, relay_cost: Price, booked: Bookings) -> List<StaffedSession> {
+  var owed_by_date = Map<time.Date, Map<PersonId, Booking>>()
+  for id, person in conference.interpreters {
+    for entry in booked.owed_to(person) {
+      owed_by_date.get_or_insert(entry.date, Map())[id] = entry
+    }
+  }
+
   var proposal = conference.sessions.map(session => StaffedSession { session, teams: [] })
   for date, sessions in conference.sessions.group_by(session => session.when.date) {
-    teams = search.choose_teams(Draft(sessions, conference.interpreters, relay_cost, booked))
+    owed = owed_by_date.swap_remove(date) else Map<PersonId, Booking>()
+    teams = search.choose_teams(Draft(sessions, conference.interpreters, relay_cost, owed))
     var booth_id = 0
     for edit staffed in proposal {
       if staffed.session.when.date != date { continue }
