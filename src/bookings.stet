@@ -25,7 +25,12 @@ pub data Booking { interpreter: Name, date: time.Date, fee: Price, seats: List<S
 // `by_person` is an index, since a name's key is too slow to work out for every pair of a person
 // and a booking.
 pub type Bookings { pub readonly entries: List<Booking>, by_person: Map<Text, List<Booking>> }
-  claim identical(@by_person, @entries.group_by(entry => name_key(entry.interpreter)))
+  claim every entry in @entries {
+    @by_person.get(name_key(entry.interpreter)) is some(theirs) and theirs.has(entry)
+  }
+  claim every key, theirs in @by_person {
+    every entry in theirs { @entries.has(entry) and name_key(entry.interpreter) == key }
+  }
   claim is_consistent(@entries)
 
 // Nobody has a date or a seat twice, and each seat is on its entry's date.
@@ -64,8 +69,9 @@ pub fn Bookings.of(take entries: List<Booking>) -> Bookings {
 
 // The person's booked days that haven't lapsed.
 pub fn Bookings.owed_to(self, person: Interpreter) -> List<Booking> {
-  claim every entry: Booking {
-    result.has(entry) == (@entries.has(entry) and is_owed(entry, person))
+  claim every entry in result { @entries.has(entry) and is_owed(entry, person) }
+  claim every entry in @entries {
+    if is_owed(entry, person) { result.has(entry) }
   }
 
   theirs = @by_person.get(name_key(person.name)) else return []

@@ -6,27 +6,50 @@ import ./plan { Plan }
 // A person in a seat.
 pub data Place { interpreter: Name, seat: Seat }
 
-fn Place.key(self) -> (Text, SeatKey) { (name_key(@interpreter), @seat.key()) }
+type PlaceKey = (Text, SeatKey)
+
+spec fn has_key(place: Place, key: PlaceKey) -> Bool {
+  key.0 == name_key(place.interpreter)
+    and key.1.0 == name_key(place.seat.session)
+    and key.1.1 == place.seat.when
+    and key.1.2 == name_key(place.seat.booth.code)
+}
+
+fn Place.key(self) -> PlaceKey {
+  claim has_key(self, result)
+
+  (name_key(@interpreter), @seat.key())
+}
 
 pub type ChangeKind = withdrawn | released | added
 pub data Change { kind: ChangeKind, place: Place }
 
-// That person sits in that booth, in the session with that name and time.
+// It's the same person in the same booth, in a session with the same name and time.
+spec fn is_same(one: Place, other: Place) -> Bool {
+  name_key(one.interpreter) == name_key(other.interpreter)
+    and name_key(one.seat.session) == name_key(other.seat.session)
+    and one.seat.when == other.seat.when
+    and name_key(one.seat.booth.code) == name_key(other.seat.booth.code)
+}
+
 spec fn is_kept(place: Place, plan: Plan) -> Bool {
   any staffed in plan.sessions {
-    name_key(staffed.session.name) == name_key(place.seat.session)
-      and staffed.session.when == place.seat.when
-      and any team in staffed.teams {
-        name_key(team.language.code) == name_key(place.seat.booth.code)
-          and any member in team.members { name_key(member.name) == name_key(place.interpreter) }
+    any team in staffed.teams {
+      any member in team.members {
+        is_same(
+          Place { interpreter: member.name, seat: Seat.of(staffed.session, team.language) },
+          place,
+        )
       }
+    }
   }
 }
 
 spec fn was_booked(place: Place, booked: Bookings) -> Bool {
   any entry in booked.entries {
-    name_key(entry.interpreter) == name_key(place.interpreter)
-      and any seat in entry.seats { seat.key() == place.seat.key() }
+    any seat in entry.seats {
+      is_same(Place { interpreter: entry.interpreter, seat }, place)
+    }
   }
 }
 
@@ -74,24 +97,78 @@ pub fn find(plan: Plan, interpreters: [Interpreter], booked: Bookings) -> List<C
     }
   }
 
-  (before, after) = (booked_places(booked), planned_places(plan))
-  people = Map.of(interpreters, person => (name_key(person.name), person))
-  lost = missing_from(after, before).map(place => {
-    is_free = people.get(name_key(place.interpreter)) is some(person)
-      and not person.is_away(place.seat.when)
-    Change { kind: if is_free { :released } else { :withdrawn }, place }
-  })
+  losses(lost_places(plan, booked), interpreters)
+    + added_places(plan, booked).map(place => Change { kind: :added, place })
+}
 
-  lost + missing_from(before, after).map(place => Change { kind: :added, place })
+fn losses(lost: [Place], interpreters: [Interpreter]) -> List<Change> {
+  claim result.size == lost.size
+  claim every at, change in result { change.place == lost[at] and change.kind is not :added }
+  claim if has_distinct_names(interpreters) {
+    every change in result {
+      (change.kind is :withdrawn) == has_withdrawn(change.place, interpreters)
+    }
+  }
+
+  people = Map.of(interpreters, person => (name_key(person.name), person))
+  lost.map(place => {
+    is_available = people.get(name_key(place.interpreter)) is some(person)
+      and not person.is_away(place.seat.when)
+    Change { kind: if is_available { :released } else { :withdrawn }, place }
+  })
+}
+
+fn lost_places(plan: Plan, booked: Bookings) -> List<Place> {
+  claim every place in result { was_booked(place, booked) and not is_kept(place, plan) }
+  claim every entry in booked.entries {
+    every seat in entry.seats {
+      place = Place { interpreter: entry.interpreter, seat }
+      is_kept(place, plan) or result.has(place)
+    }
+  }
+
+  missing_from(planned_places(plan), booked_places(booked))
+}
+
+fn added_places(plan: Plan, booked: Bookings) -> List<Place> {
+  claim every place in result { is_kept(place, plan) and not was_booked(place, booked) }
+  claim every staffed in plan.sessions {
+    every team in staffed.teams {
+      every member in team.members {
+        place = Place { interpreter: member.name, seat: Seat.of(staffed.session, team.language) }
+        was_booked(place, booked) or result.has(place)
+      }
+    }
+  }
+
+  missing_from(booked_places(booked), planned_places(plan))
 }
 
 // Those of `places` that `others` doesn't have.
 fn missing_from(others: [Place], places: [Place]) -> List<Place> {
+  claim every place in result {
+    places.has(place) and every other in others { not is_same(other, place) }
+  }
+
+  claim every place in places {
+    result.has(place) or any other in others { is_same(other, place) }
+  }
+
   keys = Set.of(others.map(other => other.key()))
   places.filter(place => not keys.has(place.key()))
 }
 
 fn booked_places(booked: Bookings) -> List<Place> {
+  claim every place in result {
+    any entry in booked.entries {
+      entry.interpreter == place.interpreter and entry.seats.has(place.seat)
+    }
+  }
+
+  claim every entry in booked.entries {
+    every seat in entry.seats { result.has(Place { interpreter: entry.interpreter, seat }) }
+  }
+
   booked.entries.flat_map(entry => entry.seats.map(seat => Place {
     interpreter: entry.interpreter,
     seat,
@@ -99,6 +176,26 @@ fn booked_places(booked: Bookings) -> List<Place> {
 }
 
 fn planned_places(plan: Plan) -> List<Place> {
+  claim every place in result {
+    any staffed in plan.sessions {
+      any team in staffed.teams {
+        place.seat == Seat.of(staffed.session, team.language)
+          and any member in team.members { member.name == place.interpreter }
+      }
+    }
+  }
+
+  claim every staffed in plan.sessions {
+    every team in staffed.teams {
+      every member in team.members {
+        result.has(Place {
+          interpreter: member.name,
+          seat: Seat.of(staffed.session, team.language),
+        })
+      }
+    }
+  }
+
   plan.sessions.flat_map(staffed => staffed.teams.flat_map(team => {
     seat = Seat.of(staffed.session, team.language)
     team.members.map(member => Place { interpreter: member.name, seat })

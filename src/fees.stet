@@ -55,8 +55,21 @@ fn paid_days(person: Interpreter, plan: Plan, booked: Bookings) -> List<Booking>
 
   seats = seats_of(person.name, plan)
   owed = booked.owed_to(person)
-  dates = Set.of(seats.map(seat => seat.when.date) + owed.map(entry => entry.date))
-  dates.keys().sorted().map(date => Booking {
+  prove every date: time.Date {
+    (any seat in seats { seat.when.date == date }) == works_on(date, person.name, plan)
+  }
+
+  prove every date: time.Date {
+    (any entry in owed { entry.date == date }) == is_owed_for(date, person, booked)
+  }
+
+  prove every first in owed {
+    every second in owed {
+      if first.date == second.date { first.fee == second.fee }
+    }
+  }
+
+  dates_of(seats, owed).map(date => Booking {
     interpreter: person.name,
     date,
     fee: owed.first_where(entry => entry.date == date)?.fee else person.day_fee,
@@ -64,7 +77,35 @@ fn paid_days(person: Interpreter, plan: Plan, booked: Bookings) -> List<Booking>
   })
 }
 
+fn dates_of(seats: [Seat], owed: [Booking]) -> List<time.Date> {
+  claim result.all_distinct(date => date)
+  claim every date: time.Date {
+    result.has(date)
+      == ((any seat in seats { seat.when.date == date })
+        or any entry in owed { entry.date == date })
+  }
+
+  Set.of(seats.map(seat => seat.when.date) + owed.map(entry => entry.date)).keys().sorted()
+}
+
 fn seats_of(name: Str, plan: Plan) -> List<Seat> {
+  claim every seat in result {
+    any staffed in plan.sessions {
+      any team in staffed.teams {
+        seat == Seat.of(staffed.session, team.language)
+          and any member in team.members { member.name == name }
+      }
+    }
+  }
+
+  claim every staffed in plan.sessions {
+    every team in staffed.teams {
+      if any member in team.members { member.name == name } {
+        result.has(Seat.of(staffed.session, team.language))
+      }
+    }
+  }
+
   var seats = List<Seat>()
   for staffed in plan.sessions {
     for team in staffed.teams {

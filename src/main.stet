@@ -50,8 +50,16 @@ fn main() -> u8 {
     }
   }
 
-  // Bookings are saved only once their plan has been printed.
-  claim before io.save(_, _, _) { io.write_stdout returned _ }
+  // What's saved is the paid days of that plan, and only once it has been printed.
+  claim before io.save(_, contents, _) {
+    io.write_stdout returned _ and any staffing.staff(staffed_for, _, held) returned chosen {
+      contents == bookings.write(fees.bookings_of(chosen, staffed_for.interpreters, held)).bytes
+    }
+  }
+
+  claim result >= 2
+    or io.save returned _
+    or every cli.read<Options>(_) returned given { given.save is none }
 
   // The exit code says whether the plan was printed and saved, and then whether it has gaps.
   claim every staffing.staff(_, _, _) returned chosen {
