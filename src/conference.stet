@@ -113,6 +113,10 @@ pub fn parse(source: [u8]) -> Conference {
 }
 
 fn Session.mistake(self) -> Text? {
+  claim if result is none {
+    @booths.all_distinct(booth => booth.language) and @spoken.all_distinct(language => language)
+  }
+
   if find_repeat(@spoken.map(language => name_key(language.code))) is some(at) {
     return "{@spoken[at]} is listed twice as spoken"
   }
