@@ -60,5 +60,5 @@
 - Saved entries are in the order of the interpreters and then by date, with their seats in the
   report's order. Names are spelled as in the conference's file.
 - Nothing is saved if the plan couldn't be printed.
-- Planning again from a saved plan that has gaps may move people, but only if that leaves fewer
-  empty booths, or as many and fewer uncovered pairs.
+- With the same input, planning again from a saved plan that has gaps may move people, but only if
+  that leaves fewer empty booths, or as many and fewer uncovered pairs.

@@ -43,7 +43,7 @@ Spanish booth. A booth that can't be filled is `EMPTY`, and a pair with no path 
 of those also gets a line that starts with `!` and says why.
 
 The exit code is 0 for a complete plan, 1 for a plan with gaps, 2 for bad input, and 3 if the output
-couldn't be written.
+or the bookings couldn't be written.
 
 ## The input
 It's one JSON file, or `-` for standard input. This is examples/hearing.json:
@@ -66,25 +66,64 @@ It's one JSON file, or `-` for standard input. This is examples/hearing.json:
 ```
 
 - `when` and each entry of `away` are a date, with a start and an end unless it's the whole day.
-  Only `away` may be left out.
+  Only `away` may be left out. No two sessions may have the same name and time.
 - Each booth is an audience, and needs every `spoken` language other than its own. `people` is how
   many take turns in it.
 - `speaks` lists the languages that a person works into. `day_fee` is in euros, and is paid once for
   each day that they work.
 
-## How teams are chosen
-It aims first for the fewest empty booths, then for the fewest uncovered pairs, and then for the
-lowest sum of fees and relay costs. Where that's equal, it takes less relay. `--relay-cost`, 100 euros
-by default, is counted for each relayed pair in a session, and for each seat whose holder can work
-only by relay. It isn't billed. Use 0 for the cheapest teams, or a large amount for the least relay.
+## Planning again
+Once people are booked, save the plan. When someone cancels or the programme changes, edit the input
+and plan again from the bookings:
 
-The search is a heuristic, so there may be a cheaper plan, or one with fewer gaps, that it doesn't
-find. But if a gap's reason says "too few who work into" a language, or "no path", then no choice of
-the available people could close it.
+    tmp/booths --save booked.json conference.json
+    tmp/booths --booked booked.json --save booked.json conference.json
+
+`--save` writes its file after the plan is printed, even if that has gaps. If it can't, the old file
+stays whole. There's an entry for each person and paid day, and you can also write them by hand:
+
+```json
+{"bookings": [{"interpreter": "Tom", "date": "2027-03-08", "fee": 620,
+  "seats": [{"session": "Witness hearing", "when": "2027-03-08 09:30-13:00", "booth": "en"}]}]}
+```
+
+With `--booked`, the report lists its changes before the fees, or says `No changes.` If Tom has left
+the first example, it has:
+
+```
+== Changes ==
+
+Change     Interpreter  Booth  Session
+withdrawn  Tom          en     Witness hearing, 2027-03-08 09:30-13:00
+added      Zofia        en     Witness hearing, 2027-03-08 09:30-13:00
+```
+
+A lost seat is `withdrawn` if its person is no longer among the interpreters or is away during it,
+and otherwise `released`. Changes don't affect the exit code.
+
+A booked day is owed at its booked fee, whatever `day_fee` now says, and even if the person ends up
+with no seat. Such a day counts in the fees, gets a line below them, and is saved again. It lapses
+only if they're no longer among the interpreters, or if it has seats and they've withdrawn from
+every one. Any work on a lapsed day is paid at `day_fee`.
+
+## How teams are chosen
+It aims, in order, for the fewest empty booths, the fewest uncovered pairs, the fewest booked seats
+lost, the lowest sum of fees and relay costs, and the least relay. So a booked person may be moved
+to close a gap, but not to save money or relay. Seating someone on a day that they're owed costs
+nothing.
+
+`--relay-cost`, 100 euros by default, is counted for each relayed pair in a session, and for each
+seat whose holder can work only by relay. It isn't billed. Use 0 for the cheapest teams, or a large
+amount for the least relay.
+
+The search is a heuristic, so there may be a cheaper plan, or one with fewer gaps or lost seats,
+that it doesn't find. But if a gap's reason says "too few who work into" a language, or "no path",
+then no choice of the available people could close it.
 
 On four cores, a day of 12 sessions in three rooms with 120 people to choose from takes about 2
 seconds, and one of 40 sessions in ten rooms with 600 people takes about a minute. A day that
-can't be fully staffed may take a few times as long.
+can't be fully staffed may take a few times as long. Planning again usually takes less time than
+planning afresh.
 
 ## What's proved and what's tested
 **Proved**
@@ -100,20 +139,28 @@ can't be fully staffed may take a few times as long.
 - If the program judges a gap to be certain, then no plan that keeps the rules below could close it
   with the people in the input. That those are the gaps that say "too few who work into" or "no
   path" is only tested.
-- Each person's fee is their day fee times the number of dates on which they sit in a booth. The
-  table of fees has a row for just those who work, and its total is the sum of their fees. Writing
-  cents as euros is only tested.
-- An input with two people of one name never reaches the planner. Which spellings count as one name
-  is only tested.
-- Once a plan is printed, the exit code is 0 if every booth is staffed and every requested pair has a
-  path, and 1 if not. It's 3 if the plan couldn't be written. An input that's read and refused prints
-  no plan, and gives 2. Once the options are accepted, it never exits with 0 without printing a plan.
+- Each person is paid exactly once for each date on which they sit in a booth or are owed a booked
+  day, and for no other. An owed day is paid at its booked fee, and any other at their day fee. The
+  table of fees has a row for just those who are paid, and its total is the sum of their fees.
+  Writing cents as euros, and the lines for owed days with no seat, are only tested.
+- The list of changes has every booked seat that isn't kept and every seat that wasn't booked, and
+  nothing else. A lost seat is `withdrawn` just when its person has left or is away during it. The
+  list's order and its Session column are only tested.
+- An input with two people of one name, or two sessions of one name and time, never reaches the
+  planner. Nor do bookings that give a person's date or seat twice, or a seat on another date. Which
+  spellings count as one name is only tested.
+- Bookings are saved only after their plan has been printed. What the file then holds is only
+  tested.
+- The exit code is 3 if the plan couldn't be printed, or `--save` couldn't save it. Otherwise, once
+  a plan is printed, it's 0 if every booth is staffed and every requested pair has a path, and 1 if
+  not. An input that's read and refused, or bookings that are unreadable or refused, print no plan
+  and give 2. Once the options are accepted, it never exits with 0 without printing a plan.
 
 The proofs of the tables stop at their rows and cells. Lining those up and joining them into the
 report is only tested.
 
 **Checked on every run.** The search's teams go through a check before anything is printed, and the
-program would stop if they failed it. It's proved that in any plan that passes:
+program would stop if they failed it. It's proved that in any plan that passes, whatever was booked:
 - The sessions are exactly those of the input, and the people come from it.
 - Nobody works into a language that they haven't listed, while they're away, in two overlapping
   sessions, or in two seats of one session.
@@ -121,9 +168,16 @@ program would stop if they failed it. It's proved that in any plan that passes:
 - Everybody in a booth can follow some speaker, directly or through one relay.
 
 **Only tested**
-- That the search's teams pass that check, fill the booths and keep fees and relay low. On random
-  small conferences of up to three dates, it's compared with a planner that tries every possibility,
-  and has to equal it. On a large conference with a known best cost, it has to come within 3%.
+- That the search's teams pass that check, fill the booths, keep booked seats and keep fees and
+  relay low. On random small conferences of up to three dates, with and without bookings, it's
+  compared with a planner that tries every possibility, and has to equal it. On a large conference
+  with a known best cost, it has to come within 3%.
+- That planning again from a saved plan, with the same input, changes no seat and no fee unless it
+  closes a gap. test/replanned.py changes 120 drawn conferences twice each, and checks that, the
+  whole report and the saved file at each turn.
+- That a large day loses no more seats than it must after four kinds of change, and takes at most
+  twice as long as planning afresh.
+- That a crash, a power loss or a failing disk leaves the old bookings or the new ones.
 - That a day with many empty booths takes at most ten times as long as an ordinary one of its size,
   for five kinds of shortage.
 - The report as it's printed, including the "Works from" column, the lines that start with `!` and
@@ -131,4 +185,4 @@ program would stop if they failed it. It's proved that in any plan that passes:
   and the exit code from the input, and compares them. It does so for 1,000 drawn conferences, with
   gaps, absences and several dates, and for two large ones. The columns' spacing is checked on
   examples.
-- Reading the input and the options, and that the same input gives the same plan.
+- Reading the input, the bookings and the options, and that the same input gives the same plan.
