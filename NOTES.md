@@ -1,12 +1,14 @@
 # Notes
 
 ## Open questions about the spec
-- **Should `--save` ever refuse to replace a file?** We assume not. It replaces whatever it names,
-  even the conference's own file, or bookings that weren't read with `--booked`, whose owed days are
-  then forgotten. The alternative is to replace only the file that `--booked` names.
-- **Is a booked name that matches nobody a mistake?** We can't tell it from someone who has left, so
-  a misspelled name is listed as withdrawn, and its day lapses. If that entry has no seats, nothing
-  in the report mentions it. The alternative is a line for each lapsed day.
+- **When a session moves, is it the booked time or the new one that says who has withdrawn?** We
+  assume the booked time, as before. So someone who is away only during the new time is released,
+  and is still owed the day. Someone who is away only during the booked time keeps the seat, but if
+  it's their only one then the day lapses, and they're paid `day_fee` in place of the booked fee.
+  The alternative is to go by the new time, or to say that a day with a kept seat never lapses.
+- **What if two of a person's seats follow to the same booth, as when two sessions are merged?** We
+  assume that sitting there keeps both. They count as two in the aims, and share one `retimed` row.
+  The alternative is to keep one and release the other.
 
 ## Rules that must always hold
 1. Every requested pair has a real path with at most one relay, or is reported as uncovered.
@@ -18,6 +20,10 @@
    again.
 7. Every booked seat is kept or listed as lost, and no booking overrides rules 1 to 5.
 8. Planning again from a saved complete plan, with the same input, changes no seat and no fee.
+9. A booked person is never replaced to save money or relay, even if their seat has followed its
+   session to a new time.
+10. Where no seat follows a session to a new time, the rule for following changes nothing in the
+    plan, the report or the saved bookings.
 
 ## Other rules that a user would notice
 - A person understands only what's in `understands`. Working into a language doesn't add it.
@@ -47,8 +53,17 @@
 - The same input and bookings always give the same plan.
 
 ### Bookings
-- A seat is a booth in the session of a given name and time. So renaming a session, or moving it by
-  a minute, loses all of its booked seats.
+- A seat is a booth in the session of a given name and time. If there's no such session, it follows
+  the one of that name that shares the most minutes with its booked time, or the first in the input
+  on a tie. So renaming a session, or moving it clear of its booked time, loses all of its seats.
+- The session is chosen by its name and time alone. If it lacks the booth, or the person can't sit
+  there, the seat is lost, even if another session of that name would do.
+- A seat that has followed counts the same as one that hasn't. So if a session is dropped while
+  another of its name overlaps it, both teams are booked for the one that's left, and neither comes
+  first.
+- A seat that's kept at a new time is listed as `retimed`, and saved with that time. A lost seat is
+  listed with its booked time.
+- A booked name that matches nobody is someone who has left, even if it's only misspelled.
 - A file of bookings is refused if it has an unknown or a missing field, gives a person's date or
   seat twice, or has a seat on another date than its entry's. Two booths of one session are two
   seats, of which at most one is kept.
@@ -59,6 +74,8 @@
   later away for all of it.
 - Saved entries are in the order of the interpreters and then by date, with their seats in the
   report's order. Names are spelled as in the conference's file.
+- `--save` replaces whatever it names, even the conference's own file, or bookings that weren't read
+  with `--booked`.
 - Nothing is saved if the plan couldn't be printed.
 - With the same input, planning again from a saved plan that has gaps may move people, but only if
   that leaves fewer empty booths, or as many and fewer uncovered pairs.
