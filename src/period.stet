@@ -45,6 +45,12 @@ pub fn Period.overlaps(self, other: Period) -> Bool {
   @date == other.date and @start < other.end and other.start < @end
 }
 
+pub fn Period.shared_minutes(self, other: Period) -> Int {
+  claim (result > 0) == @overlaps(other)
+
+  if @overlaps(other) { min(@end, other.end) - max(@start, other.start) } else { 0 }
+}
+
 fn parse_time(text: Str) -> MinuteOfDay? {
   (hour_text, some(minute_text)) = text.cut(':') else return none
   hour = try hour_text.parse_digits(10)

@@ -31,3 +31,14 @@ test "periods overlap if they share a minute" {
   expect not morning.overlaps(period("2027-03-08 08:00-09:00"))
   expect not morning.overlaps(period("2027-03-09 09:00-13:00"))
 }
+
+test "the shared minutes are those that are in both periods" (one: Period, other: Period) {
+  same_day = Period { ..other, date: one.date }
+  var minutes = 0
+  for minute in one.start..one.end {
+    if other.start <= minute < other.end { minutes += 1 }
+  }
+
+  expect one.shared_minutes(same_day) == minutes
+  expect one.shared_minutes(other) == if one.date == other.date { minutes } else { 0 }
+}

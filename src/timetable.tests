@@ -1,0 +1,44 @@
+import ./fixtures { period, seat, session }
+
+fn booked_seat() -> Seat { seat(session("10:00-12:00", "en", "es"), "es") }
+
+// The time of a seat that was booked for 10:00-12:00, once the hearings are at these times.
+fn followed_to(times: Str) -> Text {
+  hearings = times.words().map(one => session(one, "en", "es"))
+  "{Timetable(hearings).follow(booked_seat()).when}".trim_prefix("2027-03-08 ")
+}
+
+test followed_to {
+  "10:15-12:15"             => "10:15-12:15"
+  "10:00-11:00"             => "10:00-11:00"
+  "11:59-14:00"             => "11:59-14:00"
+  "08:00-10:01"             => "08:00-10:01"
+  "08:00-10:00 12:00-14:00" => "10:00-12:00"
+  ""                        => "10:00-12:00"
+  "08:00-10:59 11:00-12:00" => "11:00-12:00"
+  "11:00-13:00 09:00-11:00" => "11:00-13:00"
+  "09:00-11:00 11:00-13:00" => "09:00-11:00"
+  "09:00-14:00 10:00-12:00" => "10:00-12:00"
+}
+
+test "a seat follows any spelling of its session's name, and keeps its own" {
+  later = Session { ..session("10:15-12:15", "en", "es"), name: " HEARING" }
+  expect Timetable([later]).follow(booked_seat()) == Seat { ..booked_seat(), when: later.when }
+}
+
+test "it doesn't follow another name, or to another date" {
+  later = session("10:15-12:15", "en", "es")
+  other = each(Session { ..later, name: "Ruling" }, Session { ..later, when: period("2027-03-09") })
+  expect Timetable([other]).follow(booked_seat()) == booked_seat()
+}
+
+test "another session at the booked time doesn't hold it back" {
+  ruling = Session { ..session("10:00-12:00", "en", "es"), name: "Ruling" }
+  later = session("10:15-12:15", "en", "es")
+  expect Timetable([ruling, later]).follow(booked_seat()).when == later.when
+}
+
+test "the session is chosen whether or not it has the booth" {
+  sessions = [session("11:00-13:00", "en", "es"), session("10:15-12:15", "en", "fr")]
+  expect Timetable(sessions).follow(booked_seat()).when == sessions[1].when
+}
