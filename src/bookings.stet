@@ -67,6 +67,11 @@ pub fn Bookings.of(take entries: List<Booking>) -> Bookings {
   Bookings { entries, by_person }
 }
 
+// The person's booked days, even those that have lapsed.
+pub fn Bookings.held_by(self, person: Interpreter) -> List<Booking> {
+  @by_person.get(name_key(person.name)) else []
+}
+
 // The person's booked days that haven't lapsed.
 pub fn Bookings.owed_to(self, person: Interpreter) -> List<Booking> {
   claim every entry in result { @entries.has(entry) and is_owed(entry, person) }
@@ -74,10 +79,11 @@ pub fn Bookings.owed_to(self, person: Interpreter) -> List<Booking> {
     if is_owed(entry, person) { result.has(entry) }
   }
 
-  theirs = @by_person.get(name_key(person.name)) else return []
-  theirs.filter(
-    entry => entry.seats.is_empty() or entry.seats.any(seat => not person.is_away(seat.when))
-  )
+  @held_by(person).filter(entry => not entry.has_lapsed(person))
+}
+
+pub fn Booking.has_lapsed(self, holder: Interpreter) -> Bool {
+  not @seats.is_empty() and @seats.all(seat => holder.is_away(seat.when))
 }
 
 // It's this person's day, and they haven't withdrawn from every one of its seats, if it has any.

@@ -3,6 +3,7 @@
 import ./bookings { Booking, Seat, SeatKey }
 import ./conference { Interpreter, Language, Price, Session }
 import ./period { Period }
+import ./timetable { Timetable }
 
 pub type PersonId = Size  // A position in the list of interpreters.
 pub type BoothId = Size   // The booths are numbered through the day's sessions, in order.
@@ -30,7 +31,7 @@ fn Score.add(edit self, other: Score) {
 pub type DraftBooth {
   pub readonly people: Int,
   pub readonly candidates: List<PersonId>,  // They list the language, and aren't away.
-  pub readonly booked: List<PersonId>,      // The candidates who are booked for it.
+  pub readonly booked: List<PersonId>,      // The candidates, once for each seat booked here.
   pub readonly team: List<PersonId> = [],
   when: Period,
   room: Size,
@@ -62,13 +63,13 @@ pub type Draft {
   lost_seats: Int,
 }
 
-// The sessions are all on one day, and `owed` has that day's bookings. It can leave out those that
-// have lapsed, as none of their seats could be kept. Every booth starts empty.
+// The sessions are all on one day, and `held` has that day's bookings. Even one that has lapsed may
+// have a seat to keep, if its session has moved clear of the absence. Every booth starts empty.
 pub fn Draft.new(
   sessions: [Session],
   interpreters: [Interpreter],
   relay_cost: Price,
-  owed: Map<PersonId, Booking>,
+  held: Map<PersonId, Booking>,
 ) -> Draft {
   var languages = List<Language>()
   for session in sessions {
@@ -76,9 +77,12 @@ pub fn Draft.new(
     for booth in session.booths { languages.push_unique(booth.language) }
   }
 
+  timetable = Timetable(sessions)
   var holders = Map<SeatKey, List<PersonId>>()
-  for id, entry in owed {
-    for seat in entry.seats { holders.get_or_insert(seat.key(), []).push(id) }
+  for id, entry in held {
+    for seat in entry.seats {
+      holders.get_or_insert(timetable.follow(seat).key(), []).push(id)
+    }
   }
 
   var booths = List<DraftBooth>(), rooms = List<Room>()
@@ -112,9 +116,13 @@ pub fn Draft.new(
     })
   }
 
-  people = List.filled_by(interpreters.size, id => Person {
-    fee_cents: if owed.has(id) { 0 } else { interpreters[id].day_fee.units },
-    understands: ids_of(interpreters[id].understands, languages),
+  people = List.filled_by(interpreters.size, id => {
+    person = interpreters[id]
+    is_owed = held.get(id) is some(entry) and not entry.has_lapsed(person)
+    Person {
+      fee_cents: if is_owed { 0 } else { person.day_fee.units },
+      understands: ids_of(person.understands, languages),
+    }
   })
 
   lost_seats = booths.sum(booth => booth.booked.size)
@@ -139,7 +147,7 @@ pub fn Draft.booths_beside(self, booth: BoothId) -> List<BoothId> {
 
 pub fn Draft.seat(edit self, person: PersonId, booth: BoothId) {
   @fees_cents += @extra_fee_cents(person)
-  if @booths[booth].booked.has(person) { @lost_seats -= 1 }
+  @lost_seats -= @booths[booth].seats_kept_by(person)
   @people[person].booths.push(booth)
   @booths[booth].team.push(person)
   for language in @people[person].understands { @booths[booth].understood_by[language] += 1 }
@@ -149,7 +157,7 @@ pub fn Draft.seat(edit self, person: PersonId, booth: BoothId) {
 pub fn Draft.unseat(edit self, person: PersonId, booth: BoothId) {
   @people[person].booths.retain(other => other != booth)
   @fees_cents -= @extra_fee_cents(person)
-  if @booths[booth].booked.has(person) { @lost_seats += 1 }
+  @lost_seats += @booths[booth].seats_kept_by(person)
   @booths[booth].team.retain(other => other != person)
   for language in @people[person].understands { @booths[booth].understood_by[language] -= 1 }
   @rooms[@booths[booth].room].score = none
@@ -174,7 +182,7 @@ pub fn Draft.score_with(edit self, person: PersonId, booth: BoothId) -> Score {
   for language in @people[person].understands { @booths[booth].understood_by[language] -= 1 }
 
   if @needs_relay(person, booth) { score.add(@score_relays(1)) }
-  if @booths[booth].booked.has(person) { score.lost_seats -= 1 }
+  score.lost_seats -= @booths[booth].seats_kept_by(person)
   score.cents += @extra_fee_cents(person)
   score
 }
@@ -247,5 +255,8 @@ fn Draft.needs_relay(self, person: PersonId, booth: BoothId) -> Bool {
 }
 
 fn DraftBooth.understands(self, language: LanguageId) -> Bool { @understood_by[language] > 0 }
+
+// There can be more than one, since the seats of several sessions may have followed to this one.
+fn DraftBooth.seats_kept_by(self, person: PersonId) -> Int { @booked.count(id => id == person) }
 
 pub fn DraftBooth.vacancies(self) -> Int { @people - @team.size }

@@ -58,15 +58,29 @@ pub fn badness(
 
   fees = conference.interpreters.sum(one => cents_paid(conference, booked, seatings, one))
   lost = booked.sum(entry => entry.seats.count(seat => not seatings.any(booth => {
-    meeting = conference.sessions[booth.session]
-    meeting.name == seat.session
-      and meeting.when == seat.when
-      and booth.language == seat.booth
+    booth.language == seat.booth
       and booth.members.any(member => member.name == entry.interpreter)
+      and session_of(seat, conference.sessions) == booth.session
   })))
 
   empty = seatings.count(booth => booth.members.is_empty())
   (empty, uncovered, lost, fees + relays * relay_cents, relays)
+}
+
+// The position of the session with the seat's name and time, or else of the one that it follows.
+fn session_of(seat: Seat, sessions: [Session]) -> Size? {
+  if sessions.find_where(one => one.name == seat.session and one.when == seat.when) is some(at) {
+    return at
+  }
+
+  shared = sessions.map(one => {
+    if one.name != seat.session or are_apart(one.when, seat.when) { return 0 }
+    ends = [one.when.start, one.when.end, seat.when.start, seat.when.end].sorted()
+    ends[2] - ends[1]
+  })
+
+  most = try shared.max()
+  if most == 0 { none } else { shared.find(most) }
 }
 
 pub fn cents_paid(
@@ -185,6 +199,34 @@ pub fn some_bookings(conference: Conference, seed: Int) -> List<Booking> {
   }
 
   booked
+}
+
+// A small conference whose times have changed since it was booked. Its sessions often share a name,
+// so a seat may have several to choose from, and several seats may follow to one.
+pub fn rescheduled_conference(seed: Int) -> (Conference, List<Booking>) {
+  var rng = random.new(seed +% 2), conference = small_conference(seed)
+  for at in 0..conference.sessions.size {
+    when = conference.sessions[at].when
+    if rng.chance(0.7) and is_unused("Plenary", when, conference.sessions) {
+      conference.sessions[at].name = "Plenary"
+    }
+  }
+
+  booked = some_bookings(conference, seed)
+  for at in 0..conference.sessions.size {
+    start = rng.between(8, 12) * 60
+    when = Period { ..conference.sessions[at].when, start, end: start + rng.between(1, 4) * 60 }
+    if rng.chance(0.8) and is_unused(conference.sessions[at].name, when, conference.sessions) {
+      conference.sessions[at].when = when
+    }
+  }
+
+  (conference, booked)
+}
+
+// An input is refused if it has two sessions of the same name and time.
+fn is_unused(name: Str, when: Period, sessions: [Session]) -> Bool {
+  sessions.all(one => one.name != name or one.when != when)
 }
 
 fn some_session(edit rng: random.Rng, dates: [Str], booth_count: Size) -> Session {

@@ -27,17 +27,17 @@ pub fn staff(conference: Conference, relay_cost: Price, booked: Bookings) -> Pla
 }
 
 fn propose(conference: Conference, relay_cost: Price, booked: Bookings) -> List<StaffedSession> {
-  var owed_by_date = Map<time.Date, Map<PersonId, Booking>>()
+  var held_by_date = Map<time.Date, Map<PersonId, Booking>>()
   for id, person in conference.interpreters {
-    for entry in booked.owed_to(person) {
-      owed_by_date.get_or_insert(entry.date, Map())[id] = entry
+    for entry in booked.held_by(person) {
+      held_by_date.get_or_insert(entry.date, Map())[id] = entry
     }
   }
 
   var proposal = conference.sessions.map(session => StaffedSession { session, teams: [] })
   for date, sessions in conference.sessions.group_by(session => session.when.date) {
-    owed = owed_by_date.swap_remove(date) else Map<PersonId, Booking>()
-    teams = search.choose_teams(Draft(sessions, conference.interpreters, relay_cost, owed))
+    held = held_by_date.swap_remove(date) else Map<PersonId, Booking>()
+    teams = search.choose_teams(Draft(sessions, conference.interpreters, relay_cost, held))
     var booth_id = 0
     for edit staffed in proposal {
       if staffed.session.when.date != date { continue }

@@ -111,6 +111,36 @@ test "of three who are booked for a booth of two, two are kept" {
   expect names.words().count() == 2 and not names.contains("Dario")
 }
 
+test "a booked person isn't replaced to save money or relay once their session has moved" {
+  people = [person("Ana", "pl", "es"), person("Emily", "es", "en"), person("Zofia", "pl", "en", 0)]
+  held = [booking("Emily", 500, [seat(session("09:00-13:00", "pl", "en"), "en")])]
+  expect chosen([session("09:15-13:15", "pl", "es en", 1)], people, 5000, held) == "Ana | Emily"
+  expect chosen([session("13:00-17:00", "pl", "es en", 1)], people, 5000, held) == "Ana | Zofia"
+}
+
+test "a seat is kept if its session has moved clear of an absence, though the day has lapsed" {
+  var people = spanish_speakers()
+  people[0].away = [period("2027-03-08 09:00-09:30")]
+  held = [booking("Ana", 500, [seat(session("09:00-13:00", "en", "es"), "es")])]
+  expect chosen([session("09:30-13:00", "en", "es", 1)], people, held: held) == "Ana"
+}
+
+test "a seat isn't kept if its session has moved into an absence" {
+  var people = spanish_speakers()
+  people[0].away = [period("2027-03-08 13:00-14:00")]
+  held = [booking("Ana", 500, [seat(session("09:00-13:00", "en", "es"), "es")])]
+  expect chosen([session("09:15-13:15", "en", "es", 1)], people, held: held) == "Blas"
+}
+
+test "when sessions are merged, the person with two of their seats comes before one with one" {
+  seats = ["09:00-10:00", "10:00-11:00", "11:00-12:00"].map(
+    times => seat(session(times, "en", "es"), "es")
+  )
+  held = [booking("Ana", 500, [seats[0]]), booking("Carmen", 500, [seats[1], seats[2]])]
+  merged = session("09:00-12:00", "en", "es", 1)
+  expect chosen([merged], spanish_speakers(), held: held) == "Carmen"
+}
+
 fn some_relay_cost(seed: Int) -> Price {
   Price.units([0, 100_00, 150_00, 5000_00][seed.floor_mod(4)])
 }
@@ -136,4 +166,10 @@ test "nor is any better when there are bookings" (seed: Int) {
   set_time_limit(120s)
   conference = model.small_conference(seed)
   expect is_best_possible(conference, model.some_bookings(conference, seed), some_relay_cost(seed))
+}
+
+test "nor when the sessions have moved since they were booked" (seed: Int) {
+  set_time_limit(120s)
+  (conference, held) = model.rescheduled_conference(seed)
+  expect is_best_possible(conference, held, some_relay_cost(seed))
 }
