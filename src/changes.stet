@@ -2,9 +2,13 @@
 import ./bookings { Bookings, Seat, SeatKey }
 import ./conference { Interpreter, Name, has_distinct_names, name_key }
 import ./plan { Plan }
+import ./timetable { Timetable }
 
 // A person in a seat.
 pub data Place { interpreter: Name, seat: Seat }
+
+// A place as it was booked, and at the time that its session has now.
+data HeldPlace { booked: Place, now: Place }
 
 type PlaceKey = (Text, SeatKey)
 
@@ -21,7 +25,7 @@ fn Place.key(self) -> PlaceKey {
   (name_key(@interpreter), @seat.key())
 }
 
-pub type ChangeKind = withdrawn | released | added
+pub type ChangeKind = withdrawn | released | retimed | added
 pub data Change { kind: ChangeKind, place: Place }
 
 // It's the same person in the same booth, in a session with the same name and time.
@@ -62,7 +66,8 @@ spec fn has_withdrawn(place: Place, interpreters: [Interpreter]) -> Bool {
   }
 }
 
-// The lost seats in the order of the bookings, and then the added ones in the order of the plan.
+// The lost seats in the order of the bookings. Then the retimed ones, and then the added ones, each
+// in the order of the plan.
 pub fn find(plan: Plan, interpreters: [Interpreter], booked: Bookings) -> List<Change> {
   // Every booked seat is kept or listed as lost.
   claim every entry in booked.entries {
@@ -97,8 +102,11 @@ pub fn find(plan: Plan, interpreters: [Interpreter], booked: Bookings) -> List<C
     }
   }
 
-  losses(lost_places(plan, booked), interpreters)
-    + added_places(plan, booked).map(place => Change { kind: :added, place })
+  planned = planned_places(plan)
+  held = held_places(booked, Timetable(plan.sessions.map(staffed => staffed.session)))
+  losses(lost_places(planned, held), interpreters)
+    + retimed_places(planned, held).map(place => Change { kind: :retimed, place })
+    + added_places(planned, held).map(place => Change { kind: :added, place })
 }
 
 fn losses(lost: [Place], interpreters: [Interpreter]) -> List<Change> {
@@ -118,44 +126,27 @@ fn losses(lost: [Place], interpreters: [Interpreter]) -> List<Change> {
   })
 }
 
-fn lost_places(plan: Plan, booked: Bookings) -> List<Place> {
-  claim every place in result { was_booked(place, booked) and not is_kept(place, plan) }
-  claim every entry in booked.entries {
-    every seat in entry.seats {
-      place = Place { interpreter: entry.interpreter, seat }
-      is_kept(place, plan) or result.has(place)
-    }
-  }
-
-  missing_from(planned_places(plan), booked_places(booked))
+fn lost_places(planned: [Place], held: [HeldPlace]) -> List<Place> {
+  keys = Set.of(planned.map(place => place.key()))
+  held.filter(one => not keys.has(one.now.key())).map(one => one.booked)
 }
 
-fn added_places(plan: Plan, booked: Bookings) -> List<Place> {
-  claim every place in result { is_kept(place, plan) and not was_booked(place, booked) }
-  claim every staffed in plan.sessions {
-    every team in staffed.teams {
-      every member in team.members {
-        place = Place { interpreter: member.name, seat: Seat.of(staffed.session, team.language) }
-        was_booked(place, booked) or result.has(place)
-      }
-    }
-  }
-
-  missing_from(booked_places(booked), planned_places(plan))
+fn retimed_places(planned: [Place], held: [HeldPlace]) -> List<Place> {
+  moved = held.filter(one => one.now.seat.when != one.booked.seat.when)
+  keys = Set.of(moved.map(one => one.now.key()))
+  planned.filter(place => keys.has(place.key()))
 }
 
-// Those of `places` that `others` doesn't have.
-fn missing_from(others: [Place], places: [Place]) -> List<Place> {
-  claim every place in result {
-    places.has(place) and every other in others { not is_same(other, place) }
-  }
+fn added_places(planned: [Place], held: [HeldPlace]) -> List<Place> {
+  keys = Set.of(held.map(one => one.now.key()))
+  planned.filter(place => not keys.has(place.key()))
+}
 
-  claim every place in places {
-    result.has(place) or any other in others { is_same(other, place) }
-  }
-
-  keys = Set.of(others.map(other => other.key()))
-  places.filter(place => not keys.has(place.key()))
+fn held_places(booked: Bookings, timetable: Timetable) -> List<HeldPlace> {
+  booked_places(booked).map(place => HeldPlace {
+    booked: place,
+    now: Place { ..place, seat: timetable.follow(place.seat) },
+  })
 }
 
 fn booked_places(booked: Bookings) -> List<Place> {

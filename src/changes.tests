@@ -26,12 +26,12 @@ test changes_from_team {
   "Gone Blas CARMEN" => "withdrawn Gone, withdrawn CARMEN, added Ana"
 }
 
-test "a seat is kept only in the same booth, of a session with the same name and time" {
+test "a seat is kept only in the same booth, of the session that it follows" {
   same = Seat { ..seat(hearing(), "es"), session: " hearing" }
   other = each(
     seat(hearing(), "fr"),
     Seat { ..same, session: "Ruling" },
-    Seat { ..same, when: period("2027-03-08 09:00-12:59") },
+    Seat { ..same, when: period("2027-03-08 13:00-14:00") },
   )
   expect changes_from([booking("Ana", 500, [same, other])]) == "released Ana, added Blas"
   expect changes_from([booking("Ana", 500, [other])]) == "released Ana, added Ana, added Blas"
@@ -40,4 +40,24 @@ test "a seat is kept only in the same booth, of a session with the same name and
 test "it's the booked time that says whether someone has withdrawn" {
   earlier = seat(session("09:00-12:59", "en", "es"), "es")
   expect changes_from([booking("Carmen", 500, [earlier])]).starts_with("released Carmen, ")
+}
+
+// A booking for the hearing's Spanish booth, at each of these times.
+fn booking_at(name: Str, times: Str) -> Booking {
+  booking(name, 500, times.words().map(one => seat(session(one, "en", "es"), "es")))
+}
+
+test "a seat that's kept at a new time is retimed, after the lost seats and before the added" {
+  expect changes_from([booking_at("BLAS", "09:00-12:59"), booking_at("Gone", "09:00-12:59")])
+    == "withdrawn Gone, retimed Blas, added Ana"
+}
+
+test "retimed seats are in the plan's order" {
+  expect changes_from([booking_at("Blas", "08:00-12:00"), booking_at("Ana", "10:00-14:00")])
+    == "retimed Ana, retimed Blas"
+}
+
+test "seats that follow to the same booth are all kept, and share one row" {
+  times = each("09:00-11:00 11:00-13:00", "09:00-13:00 09:00-12:59")
+  expect changes_from([booking_at("Ana", times)]) == "retimed Ana, added Blas"
 }

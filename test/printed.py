@@ -159,12 +159,31 @@ def has_withdrawn(name, when, people):
                for person in people.values() if key(person["name"]) == key(name))
 
 
-def check_changes(table, planned, people, booked):
-    kept = {place_key(place) for place in planned} & {place_key(place) for place in places(booked)}
+def minutes(when):
+    start, end = (int(time[:2]) * 60 + int(time[3:])
+                  for time in (when[11:] or "00:00-24:00").split("-"))
+    return set(range(start, end))
+
+
+def follow(place, sessions):
+    """Returns the booked place, at the time of the session that it follows."""
+    *rest, name, when = place
+    times = [session["when"] for session in sessions
+             if key(session["name"]) == key(name) and overlap(session["when"], when)]
+    if when in times or not times:
+        return place
+    return *rest, name, max(times, key=lambda other: len(minutes(other) & minutes(when)))
+
+
+def check_changes(table, planned, people, followed):
+    seated = {place_key(place) for place in planned}
+    held = {place_key(now) for _, now in followed}
+    moved = {place_key(now) for place, now in followed if now != place}
     changes = [("withdrawn" if has_withdrawn(place[0], place[3], people) else "released", place)
-               for place in places(booked)] + [("added", place) for place in planned]
-    wanted = [[kind, place[0], place[1], f"{place[2]}, {place[3]}"]
-              for kind, place in changes if place_key(place) not in kept]
+               for place, now in followed if place_key(now) not in seated]
+    changes += [("retimed", place) for place in planned if place_key(place) in moved]
+    changes += [("added", place) for place in planned if place_key(place) not in held]
+    wanted = [[kind, place[0], place[1], f"{place[2]}, {place[3]}"] for kind, place in changes]
     header = ["Change", "Interpreter", "Booth", "Session"]
     expect(rows(table), [header] + wanted if wanted else [["No changes."]])
 
@@ -174,10 +193,10 @@ def count_uncovered(session, teams):
                for source in session["spoken"] for target in teams)
 
 
-def check_lost_seats(session, teams, people, seats, booked):
+def check_lost_seats(session, teams, people, seats, followed):
     """A booked person who is free mustn't give way to an unbooked one, unless that closes a gap."""
     busy = {name for name, when in seats if overlap(when, session["when"])}
-    held = {place_key(place) for place in places(booked)}
+    held = {place_key(now) for _, now in followed}
     for language, team in teams.items():
         def is_booked(person):
             return place_key((person["name"], language, session["name"], session["when"])) in held
@@ -239,9 +258,10 @@ def check(conference, result, booked=None, saved=None):
         seats += [(person["name"], session["when"]) for team in teams.values() for person in team]
         staffed.append((session, teams))
 
+    followed = [(place, follow(place, conference["sessions"])) for place in places(booked or [])]
     for session, teams in staffed:
         check_empty_booths(session, teams, people, seats)
-        check_lost_seats(session, teams, people, seats, booked or [])
+        check_lost_seats(session, teams, people, seats, followed)
 
     for (name, when), (other_name, other_when) in combinations(seats, 2):
         assert name != other_name or not overlap(when, other_when), f"{name} is booked twice"
@@ -250,7 +270,7 @@ def check(conference, result, booked=None, saved=None):
                for session, teams in staffed for language in teams for person in teams[language]]
     if booked is not None:
         expect(next(blocks), "== Changes ==")
-        check_changes(next(blocks), planned, people, booked)
+        check_changes(next(blocks), planned, people, followed)
 
     days = paid_days(planned, people, booked or [])
     if saved is not None:
