@@ -538,3 +538,290 @@ test "a repeated date or session is refused by name" with scenarios {
     }
   })
 }
+
+const hearing_bookings = `
+  {"bookings": [
+    {"interpreter": "Tom", "date": "2027-03-08", "fee": 620, "seats": [
+      {"session": "Witness hearing", "when": "2027-03-08 09:30-13:00", "booth": "en"}]},
+    {"interpreter": "Emily", "date": "2027-03-08", "fee": 600, "seats": [
+      {"session": "Witness hearing", "when": "2027-03-08 09:30-13:00", "booth": "en"}]},
+    {"interpreter": "Inés", "date": "2027-03-08", "fee": 700, "seats": [
+      {"session": "Witness hearing", "when": "2027-03-08 09:30-13:00", "booth": "es"}]},
+    {"interpreter": "Mateo", "date": "2027-03-08", "fee": 550, "seats": [
+      {"session": "Witness hearing", "when": "2027-03-08 09:30-13:00", "booth": "es"}]}]}
+  `
+
+// The example at another time, and without Zofia's absences.
+fn hearing_at(times: Str) -> Text {
+  hearing.replace("09:30-13:00", times).replace(`"2027-03-08 15:00-18:00", "2027-03-09"`, "")
+}
+
+fn hearing_plan_at(times: Str, changes: Str) -> Text {
+  hearing_plan
+    .replace("09:30-13:00", times)
+    .replace("== Fees", "== Changes ==\n\n{changes}\n\n== Fees")
+}
+
+test "a team follows its session, and is saved at the new time" with scenarios {
+  changes = """
+    Change   Interpreter  Booth  Session
+    retimed  Inés         es     Witness hearing, 2027-03-08 09:45-13:15
+    retimed  Mateo        es     Witness hearing, 2027-03-08 09:45-13:15
+    retimed  Emily        en     Witness hearing, 2027-03-08 09:45-13:15
+    retimed  Tom          en     Witness hearing, 2027-03-08 09:45-13:15
+    """
+  input = hearing_at("09:45-13:15")
+  with_tool(() => {
+    write_file("booked.json", hearing_bookings)
+    expect run_command("--relay-cost 1000 --booked booked.json --save booked.json -", input: input)
+      == CommandResult { stdout: hearing_plan_at("09:45-13:15", changes) }
+    expect saved_bookings().count("09:45-13:15") == 4 and not saved_bookings().contains("09:30")
+    expect run_command("--relay-cost 1000 --booked booked.json -", input: input)
+      == CommandResult { stdout: hearing_plan_at("09:45-13:15", "No changes.") }
+  })
+}
+
+test "a lost seat shows its booked time, while the rest of its team is retimed" with scenarios {
+  expected = """
+    == Witness hearing, 2027-03-08 09:30-12:00 ==
+
+    Booth  Interpreter  Works from
+    es     Inés         en, pl
+    es     Mateo        en
+    en     Emily        es
+    en     Zofia        es, pl
+
+    Spoken  To es    To en
+    es      floor    direct
+    en      direct   floor
+    pl      direct*  direct*
+
+    == Changes ==
+
+    Change     Interpreter  Booth  Session
+    withdrawn  Tom          en     Witness hearing, 2027-03-08 09:30-13:00
+    retimed    Inés         es     Witness hearing, 2027-03-08 09:30-12:00
+    retimed    Mateo        es     Witness hearing, 2027-03-08 09:30-12:00
+    retimed    Emily        en     Witness hearing, 2027-03-08 09:30-12:00
+    added      Zofia        en     Witness hearing, 2027-03-08 09:30-12:00
+
+    == Fees ==
+
+    Interpreter  Days      EUR
+    Inés            1   700.00
+    Mateo           1   550.00
+    Emily           1   600.00
+    Zofia           1   850.00
+    Total              2700.00
+
+    Language pairs: 4 direct, 0 by relay, 0 uncovered.
+    A * marks a path that depends on one person.
+
+    """
+  tom = `{"name": "Tom", "understands": ["es"], "speaks": ["en", "es"], "day_fee": 620},`
+  with_tool(() => {
+    write_file("booked.json", hearing_bookings)
+    expect run_command("--booked booked.json -", input: hearing_at("09:30-12:00").replace(tom, ""))
+      == CommandResult { stdout: expected }
+  })
+}
+
+test "a session that shares no minute with its booked time loses its seats" with scenarios {
+  changes = """
+    Change    Interpreter  Booth  Session
+    released  Tom          en     Witness hearing, 2027-03-08 09:30-13:00
+    released  Emily        en     Witness hearing, 2027-03-08 09:30-13:00
+    released  Inés         es     Witness hearing, 2027-03-08 09:30-13:00
+    released  Mateo        es     Witness hearing, 2027-03-08 09:30-13:00
+    added     Inés         es     Witness hearing, 2027-03-08 13:00-16:30
+    added     Mateo        es     Witness hearing, 2027-03-08 13:00-16:30
+    added     Emily        en     Witness hearing, 2027-03-08 13:00-16:30
+    added     Tom          en     Witness hearing, 2027-03-08 13:00-16:30
+    """
+  with_tool(() => {
+    write_file("booked.json", hearing_bookings)
+    expect run_command("--booked booked.json -", input: hearing_at("13:00-16:30"))
+      == CommandResult { stdout: hearing_plan_at("13:00-16:30", changes) }
+  })
+}
+
+test "the booked time says whether a day is owed, even once its session has moved" with scenarios {
+  with_tool(() => {
+    write_file("booked.json", hearing_bookings)
+    input = hearing_at("10:00-13:30")
+
+    away_later = input.replace("620", `999, "away": ["2027-03-08 13:00-14:00"]`)
+    released = run_command("--booked booked.json -", input: away_later).stdout
+    expect released.contains(
+      "released  Tom          en     Witness hearing, 2027-03-08 09:30-13:00"
+    )
+    expect released.contains("Tom is owed 620.00 for 2027-03-08, with no seat.")
+
+    away_earlier = input.replace("620", `999, "away": ["2027-03-08 09:00-10:00"]`)
+    kept = run_command("--booked booked.json -", input: away_earlier).stdout
+    expect kept.contains("retimed  Tom          en     Witness hearing, 2027-03-08 10:00-13:30")
+    expect kept.contains("Tom             1   999.00")
+  })
+}
+
+// Two sessions of one name, which Ada and Ben can both work in.
+fn namesakes(name: Str, first_times: Str, second_times: Str) -> Text {
+  input = `
+    {"sessions": [
+      {"name": "NAME", "when": "2027-03-08 FIRST", "spoken": ["es", "pl"],
+       "booths": [{"language": "en", "people": 1}]},
+      {"name": "NAME", "when": "2027-03-08 SECOND", "spoken": ["es", "pl"],
+       "booths": [{"language": "en", "people": 1}]}],
+     "interpreters": [
+      {"name": "Ada", "understands": ["es", "pl"], "speaks": ["en"], "day_fee": 600},
+      {"name": "Ben", "understands": ["es", "pl"], "speaks": ["en"], "day_fee": 650}]}
+    `
+  input.replace("NAME", name).replace("FIRST", first_times).replace("SECOND", second_times)
+}
+
+test "a seat follows the session of its name that shares the most minutes with it" with scenarios {
+  written = `
+    {"bookings": [
+      {"interpreter": "ada", "date": "2027-03-08", "fee": 600, "seats": [
+        {"session": "PLENARY", "when": "2027-03-08 11:00-13:00", "booth": "en"}]},
+      {"interpreter": "Ben", "date": "2027-03-08", "fee": 650, "seats": [
+        {"session": "plenary", "when": "2027-03-08 09:00-11:00", "booth": "en"}]}]}
+    `
+  input = namesakes("Plenary", "09:15-11:15", "11:15-13:15")
+  expected = """
+    == Plenary, 2027-03-08 09:15-11:15 ==
+
+    Booth  Interpreter  Works from
+    en     Ben          es, pl
+
+    Spoken  To en
+    es      direct*
+    pl      direct*
+
+    == Plenary, 2027-03-08 11:15-13:15 ==
+
+    Booth  Interpreter  Works from
+    en     Ada          es, pl
+
+    Spoken  To en
+    es      direct*
+    pl      direct*
+
+    == Changes ==
+
+    Change   Interpreter  Booth  Session
+    retimed  Ben          en     Plenary, 2027-03-08 09:15-11:15
+    retimed  Ada          en     Plenary, 2027-03-08 11:15-13:15
+
+    == Fees ==
+
+    Interpreter  Days      EUR
+    Ada             1   600.00
+    Ben             1   650.00
+    Total              1250.00
+
+    Language pairs: 4 direct, 0 by relay, 0 uncovered.
+    A * marks a path that depends on one person.
+
+    """
+  with_tool(() => {
+    write_file("booked.json", written)
+    expect run_command("--booked booked.json -", input: input) == CommandResult { stdout: expected }
+  })
+}
+
+test "on a tie, it follows the first in the input" with scenarios {
+  written = `
+    {"bookings": [
+      {"interpreter": "Ben", "date": "2027-03-08", "fee": 650, "seats": [
+        {"session": "Plenary", "when": "2027-03-08 10:00-12:00", "booth": "en"}]}]}
+    `
+  input = namesakes("Plenary", "11:00-13:00", "09:00-11:00")
+  expected = """
+    == Plenary, 2027-03-08 11:00-13:00 ==
+
+    Booth  Interpreter  Works from
+    en     Ben          es, pl
+
+    Spoken  To en
+    es      direct*
+    pl      direct*
+
+    == Plenary, 2027-03-08 09:00-11:00 ==
+
+    Booth  Interpreter  Works from
+    en     Ben          es, pl
+
+    Spoken  To en
+    es      direct*
+    pl      direct*
+
+    == Changes ==
+
+    Change   Interpreter  Booth  Session
+    retimed  Ben          en     Plenary, 2027-03-08 11:00-13:00
+    added    Ben          en     Plenary, 2027-03-08 09:00-11:00
+
+    == Fees ==
+
+    Interpreter  Days     EUR
+    Ben             1  650.00
+    Total              650.00
+
+    Language pairs: 4 direct, 0 by relay, 0 uncovered.
+    A * marks a path that depends on one person.
+
+    """
+  with_tool(() => {
+    write_file("booked.json", written)
+    expect run_command("--booked booked.json -", input: input) == CommandResult { stdout: expected }
+  })
+}
+
+test "it stays in a session that still has its name and time" with scenarios {
+  written = `
+    {"bookings": [
+      {"interpreter": "Ben", "date": "2027-03-08", "fee": 650, "seats": [
+        {"session": "Workshop", "when": "2027-03-08 10:00-12:00", "booth": "en"}]}]}
+    `
+  input = namesakes("Workshop", "09:00-14:00", "10:00-12:00")
+  expected = """
+    == Workshop, 2027-03-08 09:00-14:00 ==
+
+    Booth  Interpreter  Works from
+    en     Ada          es, pl
+
+    Spoken  To en
+    es      direct*
+    pl      direct*
+
+    == Workshop, 2027-03-08 10:00-12:00 ==
+
+    Booth  Interpreter  Works from
+    en     Ben          es, pl
+
+    Spoken  To en
+    es      direct*
+    pl      direct*
+
+    == Changes ==
+
+    Change  Interpreter  Booth  Session
+    added   Ada          en     Workshop, 2027-03-08 09:00-14:00
+
+    == Fees ==
+
+    Interpreter  Days      EUR
+    Ada             1   600.00
+    Ben             1   650.00
+    Total              1250.00
+
+    Language pairs: 4 direct, 0 by relay, 0 uncovered.
+    A * marks a path that depends on one person.
+
+    """
+  with_tool(() => {
+    write_file("booked.json", written)
+    expect run_command("--booked booked.json -", input: input) == CommandResult { stdout: expected }
+  })
+}
