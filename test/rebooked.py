@@ -59,6 +59,22 @@ def renamed_sessions():
     return [{**one, "name": f"New {one['name']}"} for one in SESSIONS], ROSTER, BOOKED, SEATS
 
 
+def late_day():
+    later = dict(zip(TIMES, ["09:15-11:15", "11:15-13:15", "15:15-18:15"]))
+    sessions = [{**one, "when": f"2027-03-08 {later[one['when'][11:]]}"} for one in SESSIONS]
+    return sessions, ROSTER, BOOKED, 0
+
+
+def overrun():
+    """The first sessions run into the second, so whoever is booked for both has to lose a seat."""
+    first, second = (f"2027-03-08 {times}" for times in TIMES[:2])
+    sessions = [{**one, "when": "2027-03-08 09:15-11:15"} if one["when"] == first else one
+                for one in SESSIONS]
+    clashes = sum({first, second} <= {seat["when"] for seat in entry["seats"]} for entry in BOOKED)
+    spares = [{**person, "name": f"Spare {person['name']}"} for person in ROSTER]
+    return sessions, ROSTER + spares, BOOKED, clashes
+
+
 def everyone_booked_everywhere():
     seats = [{"session": session["name"], "when": session["when"], "booth": language}
              for session in SESSIONS for language in LANGUAGES]
@@ -68,7 +84,8 @@ def everyone_booked_everywhere():
 
 
 printed.expect(plan(SESSIONS, ROSTER, BOOKED)[2], BOOKED)
-for change in [cancellations, new_language, renamed_sessions, everyone_booked_everywhere]:
+for change in [cancellations, new_language, renamed_sessions, late_day, overrun,
+               everyone_booked_everywhere]:
     sessions, people, booked, fewest_released = change()
     seconds, released, _ = plan(sessions, people, booked)
     print(f"{change.__name__}: {seconds / fresh_seconds:.1f} times as long as planning afresh")

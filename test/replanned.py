@@ -15,7 +15,8 @@ import printed
 
 # The draws have to reach each of these.
 KINDS = [r"\nwithdrawn", r"\nreleased", r"\nadded", r"No changes", r"no seat\.\n.* is owed",
-         r"\nreleased +[A-Z]{3}", r"\A[^!]*\nreleased[^!]*\Z"]
+         r"\nreleased +[A-Z]{3}", r"\A[^!]*\nreleased[^!]*\Z",
+         r"\nwithdrawn.*\nretimed", r"\nreleased.*\nretimed", r"\nretimed.*\nadded"]
 
 
 def change_conference(rng, conference, title):
@@ -41,6 +42,27 @@ def change_conference(rng, conference, title):
         session["when"] = printed.date_of(session["when"]) + rng.choice(drawn.TIMES)
     elif change == "resize":
         rng.choice(session["booths"])["people"] = rng.randint(1, 3)
+
+
+def reschedule(rng, conference, _title):
+    """Changes most times, and gives sessions a shared name, so a seat may have several to follow.
+
+    Some people are then away at a session's old time, or at its new one.
+    """
+    sessions, people = conference["sessions"], conference["interpreters"]
+    times = [session["when"] for session in sessions]
+    for session in sessions:
+        start = rng.randint(8, 12)
+        hours = f"{start:02}:00-{start + rng.randint(1, 4):02}:{rng.choice(['00', '01'])}"
+        when = rng.choice([session["when"]] + [f"{printed.date_of(session['when'])} {hours}"] * 3)
+        name = rng.choice([session["name"], "Session 0", "SESSION 0"])
+        if all((printed.key(other["name"]), other["when"]) != (printed.key(name), when)
+               for other in sessions):
+            session.update(name=name, when=when)
+    times += [session["when"] for session in sessions]
+    for person in people:
+        if rng.random() < 0.2:
+            person.update(away=[rng.choice(times)], day_fee=rng.randrange(1000))
 
 
 def edit_by_hand(rng, booked):
@@ -80,7 +102,7 @@ def gaps(output):
     return output.count("EMPTY"), output.count("UNCOVERED")
 
 
-def check_seed(seed):
+def check_seed(seed, change):
     """Returns the outputs."""
     rng = random.Random(seed)
     conference, booked, outputs = drawn.draw_conference(rng), None, []
@@ -93,13 +115,14 @@ def check_seed(seed):
             assert saved == booked and "No changes." in again, f"seed {seed} changed by itself"
 
         outputs += [output, again]
-        change_conference(rng, conference, turn)
+        change(rng, conference, turn)
         if rng.random() < 0.3:
             edit_by_hand(rng, booked)
     return outputs
 
 
 seeds = range(int(sys.argv[1]) if sys.argv[1:] else 120)
-outputs = [output for seed in seeds for output in check_seed(seed)]
+outputs = [output for seed in seeds for change in [change_conference, reschedule]
+           for output in check_seed(seed, change)]
 for kind in KINDS:
     assert any(re.search(kind, output) for output in outputs), f"no plan had {kind}"
