@@ -2,7 +2,7 @@
 import ./bookings { Bookings, Seat, SeatKey }
 import ./conference { Interpreter, Name, has_distinct_names, name_key }
 import ./plan { Plan }
-import ./timetable { Timetable }
+import ./timetable { Timetable, is_current_time }
 
 // A person in a seat.
 pub data Place { interpreter: Name, seat: Seat }
@@ -36,25 +36,43 @@ spec fn is_same(one: Place, other: Place) -> Bool {
     and name_key(one.seat.booth.code) == name_key(other.seat.booth.code)
 }
 
-spec fn is_kept(place: Place, plan: Plan) -> Bool {
+// Sitting in `taken` keeps `held`: it's the same person and booth, in the session that it follows.
+spec fn keeps(taken: Place, held: Place, plan: Plan) -> Bool {
+  name_key(taken.interpreter) == name_key(held.interpreter)
+    and name_key(taken.seat.session) == name_key(held.seat.session)
+    and is_current_time(taken.seat.when, held.seat, plan.sessions.map(staffed => staffed.session))
+    and name_key(taken.seat.booth.code) == name_key(held.seat.booth.code)
+}
+
+spec fn is_planned(place: Place, plan: Plan) -> Bool {
   any staffed in plan.sessions {
     any team in staffed.teams {
-      any member in team.members {
-        is_same(
-          Place { interpreter: member.name, seat: Seat.of(staffed.session, team.language) },
-          place,
-        )
-      }
+      place.seat == Seat.of(staffed.session, team.language)
+        and any member in team.members { member.name == place.interpreter }
     }
   }
 }
 
-spec fn was_booked(place: Place, booked: Bookings) -> Bool {
+spec fn is_booked(place: Place, booked: Bookings) -> Bool {
   any entry in booked.entries {
-    any seat in entry.seats {
-      is_same(Place { interpreter: entry.interpreter, seat }, place)
-    }
+    entry.interpreter == place.interpreter and entry.seats.has(place.seat)
   }
+}
+
+spec fn is_lost(place: Place, plan: Plan, booked: Bookings) -> Bool {
+  is_booked(place, booked)
+    and every taken: Place { not (is_planned(taken, plan) and keeps(taken, place, plan)) }
+}
+
+spec fn is_retimed(place: Place, plan: Plan, booked: Bookings) -> Bool {
+  is_planned(place, plan) and any held: Place {
+    is_booked(held, booked) and keeps(place, held, plan) and held.seat.when != place.seat.when
+  }
+}
+
+spec fn is_added(place: Place, plan: Plan, booked: Bookings) -> Bool {
+  is_planned(place, plan)
+    and every held: Place { not (is_booked(held, booked) and keeps(place, held, plan)) }
 }
 
 // They're no longer among the interpreters, or are away during any of the seat.
@@ -69,41 +87,40 @@ spec fn has_withdrawn(place: Place, interpreters: [Interpreter]) -> Bool {
 // The lost seats in the order of the bookings. Then the retimed ones, and then the added ones, each
 // in the order of the plan.
 pub fn find(plan: Plan, interpreters: [Interpreter], booked: Bookings) -> List<Change> {
-  // Every booked seat is kept or listed as lost.
-  claim every entry in booked.entries {
-    every seat in entry.seats {
-      place = Place { interpreter: entry.interpreter, seat }
-      is_kept(place, plan)
-        or any change in result { change.place == place and change.kind != :added }
-    }
+  // Every seat that's lost, retimed or added is listed as that, and nothing else is listed.
+  claim every place: Place {
+    (any change in result {
+      change.place == place and change.kind is :withdrawn | :released
+    }) == is_lost(place, plan, booked)
   }
 
-  // Nobody is seated without a booking unless that's listed.
-  claim every staffed in plan.sessions {
-    every team in staffed.teams {
-      every member in team.members {
-        place = Place { interpreter: member.name, seat: Seat.of(staffed.session, team.language) }
-        was_booked(place, booked) or result.has(Change { kind: :added, place })
-      }
-    }
+  claim every place: Place {
+    result.has(Change { kind: :retimed, place }) == is_retimed(place, plan, booked)
   }
 
-  // Nothing else is listed.
-  claim every change in result {
-    is_kept(change.place, plan) == (change.kind is :added)
-      and was_booked(change.place, booked) == (change.kind is not :added)
+  claim every place: Place {
+    result.has(Change { kind: :added, place }) == is_added(place, plan, booked)
   }
 
   claim if has_distinct_names(interpreters) {
     every change in result {
-      if change.kind is not :added {
+      if change.kind is :withdrawn | :released {
         (change.kind is :withdrawn) == has_withdrawn(change.place, interpreters)
       }
     }
   }
 
+  // Nobody is told that they've lost the very seat that they have, whatever else has moved.
+  claim every change in result {
+    if change.kind is :withdrawn | :released {
+      every taken: Place {
+        not (is_planned(taken, plan) and is_same(taken, change.place))
+      }
+    }
+  }
+
   planned = planned_places(plan)
-  held = held_places(booked, Timetable(plan.sessions.map(staffed => staffed.session)))
+  held = held_places(booked, plan)
   losses(lost_places(planned, held), interpreters)
     + retimed_places(planned, held).map(place => Change { kind: :retimed, place })
     + added_places(planned, held).map(place => Change { kind: :added, place })
@@ -111,7 +128,10 @@ pub fn find(plan: Plan, interpreters: [Interpreter], booked: Bookings) -> List<C
 
 fn losses(lost: [Place], interpreters: [Interpreter]) -> List<Change> {
   claim result.size == lost.size
-  claim every at, change in result { change.place == lost[at] and change.kind is not :added }
+  claim every at, change in result {
+    change.place == lost[at] and change.kind is :withdrawn | :released
+  }
+
   claim if has_distinct_names(interpreters) {
     every change in result {
       (change.kind is :withdrawn) == has_withdrawn(change.place, interpreters)
@@ -127,22 +147,48 @@ fn losses(lost: [Place], interpreters: [Interpreter]) -> List<Change> {
 }
 
 fn lost_places(planned: [Place], held: [HeldPlace]) -> List<Place> {
+  claim every place: Place {
+    result.has(place) == any one in held {
+      one.booked == place and every taken in planned { not is_same(taken, one.now) }
+    }
+  }
+
   keys = Set.of(planned.map(place => place.key()))
   held.filter(one => not keys.has(one.now.key())).map(one => one.booked)
 }
 
 fn retimed_places(planned: [Place], held: [HeldPlace]) -> List<Place> {
+  claim every place: Place {
+    result.has(place)
+      == (planned.has(place) and any one in held {
+        is_same(place, one.now) and one.booked.seat.when != place.seat.when
+      })
+  }
+
   moved = held.filter(one => one.now.seat.when != one.booked.seat.when)
   keys = Set.of(moved.map(one => one.now.key()))
   planned.filter(place => keys.has(place.key()))
 }
 
 fn added_places(planned: [Place], held: [HeldPlace]) -> List<Place> {
+  claim every place: Place {
+    result.has(place) == (planned.has(place) and every one in held { not is_same(place, one.now) })
+  }
+
   keys = Set.of(held.map(one => one.now.key()))
   planned.filter(place => not keys.has(place.key()))
 }
 
-fn held_places(booked: Bookings, timetable: Timetable) -> List<HeldPlace> {
+fn held_places(booked: Bookings, plan: Plan) -> List<HeldPlace> {
+  claim every place: Place {
+    (any one in result { one.booked == place }) == is_booked(place, booked)
+  }
+
+  claim every one in result {
+    every taken: Place { is_same(taken, one.now) == keeps(taken, one.booked, plan) }
+  }
+
+  timetable = Timetable(plan.sessions.map(staffed => staffed.session))
   booked_places(booked).map(place => HeldPlace {
     booked: place,
     now: Place { ..place, seat: timetable.follow(place.seat) },
@@ -150,15 +196,7 @@ fn held_places(booked: Bookings, timetable: Timetable) -> List<HeldPlace> {
 }
 
 fn booked_places(booked: Bookings) -> List<Place> {
-  claim every place in result {
-    any entry in booked.entries {
-      entry.interpreter == place.interpreter and entry.seats.has(place.seat)
-    }
-  }
-
-  claim every entry in booked.entries {
-    every seat in entry.seats { result.has(Place { interpreter: entry.interpreter, seat }) }
-  }
+  claim every place: Place { result.has(place) == is_booked(place, booked) }
 
   booked.entries.flat_map(entry => entry.seats.map(seat => Place {
     interpreter: entry.interpreter,
@@ -167,25 +205,7 @@ fn booked_places(booked: Bookings) -> List<Place> {
 }
 
 fn planned_places(plan: Plan) -> List<Place> {
-  claim every place in result {
-    any staffed in plan.sessions {
-      any team in staffed.teams {
-        place.seat == Seat.of(staffed.session, team.language)
-          and any member in team.members { member.name == place.interpreter }
-      }
-    }
-  }
-
-  claim every staffed in plan.sessions {
-    every team in staffed.teams {
-      every member in team.members {
-        result.has(Place {
-          interpreter: member.name,
-          seat: Seat.of(staffed.session, team.language),
-        })
-      }
-    }
-  }
+  claim every place: Place { result.has(place) == is_planned(place, plan) }
 
   plan.sessions.flat_map(staffed => staffed.teams.flat_map(team => {
     seat = Seat.of(staffed.session, team.language)

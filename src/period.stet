@@ -46,7 +46,11 @@ pub fn Period.overlaps(self, other: Period) -> Bool {
 }
 
 pub fn Period.shared_minutes(self, other: Period) -> Int {
-  claim (result > 0) == @overlaps(other)
+  claim result >= 0 and (result > 0) == @overlaps(other)
+  claim every minute: Int {
+    (is_during(self, @date, minute) and is_during(other, @date, minute))
+      == (0 <= minute - max(@start, other.start) < result)
+  }
 
   if @overlaps(other) { min(@end, other.end) - max(@start, other.start) } else { 0 }
 }
