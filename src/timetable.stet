@@ -20,7 +20,7 @@ spec fn has_name_of(seat: Seat, session: Session) -> Bool {
 }
 
 // No session has the seat's name and time, but one of its name shares a minute with it.
-pub spec fn has_moved(seat: Seat, sessions: [Session]) -> Bool {
+spec fn has_moved(seat: Seat, sessions: [Session]) -> Bool {
   (every session in sessions {
     not (has_name_of(seat, session) and session.when == seat.when)
   })
