@@ -87,6 +87,13 @@ stays whole. There's an entry for each person and paid day, and you can also wri
   "seats": [{"session": "Witness hearing", "when": "2027-03-08 09:30-13:00", "booth": "en"}]}]}
 ```
 
+Take care over two things:
+- **`--save` replaces whatever it names,** without asking. That may be the conference's own file, or
+  bookings that you didn't read with `--booked`, whose owed days are then forgotten.
+- **A booked name that matches nobody counts as someone who has left,** even if it's only
+  misspelled. Their seats are withdrawn and their days lapse. If an entry has no seats, nothing in
+  the report mentions it.
+
 With `--booked`, the report lists its changes before the fees, or says `No changes.` If Tom has left
 the first example, it has:
 
@@ -98,19 +105,29 @@ withdrawn  Tom          en     Witness hearing, 2027-03-08 09:30-13:00
 added      Zofia        en     Witness hearing, 2027-03-08 09:30-13:00
 ```
 
-A lost seat is `withdrawn` if its person is no longer among the interpreters or is away during it,
-and otherwise `released`. Changes don't affect the exit code.
+A seat follows its session to a new time. If no session has a booked seat's name and time, it goes
+to the session of that name that shares the most minutes with the booked time, or the first in the
+input on a tie. If none shares a minute, it's lost. A seat that's kept at a new time is saved with
+that time, and listed after the lost seats and before the added ones:
+
+```
+retimed  Tom          en     Witness hearing, 2027-03-08 09:45-13:15
+```
+
+A lost seat shows its booked time. It's `withdrawn` if its person is no longer among the
+interpreters or is away during that time, and otherwise `released`. Changes don't affect the exit
+code.
 
 A booked day is owed at its booked fee, whatever `day_fee` now says, and even if the person ends up
 with no seat. Such a day counts in the fees, gets a line below them, and is saved again. It lapses
-only if they're no longer among the interpreters, or if it has seats and they've withdrawn from
-every one. Any work on a lapsed day is paid at `day_fee`.
+only if they're no longer among the interpreters, or if it has seats and they're away during the
+booked time of every one. Any work on a lapsed day is paid at `day_fee`, even in a retimed seat.
 
 ## How teams are chosen
 It aims, in order, for the fewest empty booths, the fewest uncovered pairs, the fewest booked seats
 lost, the lowest sum of fees and relay costs, and the least relay. So a booked person may be moved
-to close a gap, but not to save money or relay. Seating someone on a day that they're owed costs
-nothing.
+to close a gap, but not to save money or relay, even if their session's time has changed. Seating
+someone on a day that they're owed costs nothing.
 
 `--relay-cost`, 100 euros by default, is counted for each relayed pair in a session, and for each
 seat whose holder can work only by relay. It isn't billed. Use 0 for the cheapest teams, or a large
@@ -143,9 +160,13 @@ planning afresh.
   day, and for no other. An owed day is paid at its booked fee, and any other at their day fee. The
   table of fees has a row for just those who are paid, and its total is the sum of their fees.
   Writing cents as euros, and the lines for owed days with no seat, are only tested.
-- The list of changes has every booked seat that isn't kept and every seat that wasn't booked, and
-  nothing else. A lost seat is `withdrawn` just when its person has left or is away during it. The
-  list's order and its Session column are only tested.
+- A seat follows just the session that "Planning again" describes. It never leaves a session that
+  still has its name and time, and never goes to another date or clear of its booked time. That the
+  search then keeps it is only tested.
+- The list of changes has every booked seat that isn't kept, every seat that's kept at a new time
+  and every seat that wasn't booked, and nothing else. A lost seat is `withdrawn` just when its
+  person has left or is away during its booked time. The list's order, that no row is repeated, and
+  its Session column are only tested.
 - An input with two people of one name, or two sessions of one name and time, never reaches the
   planner. Nor do bookings that give a person's date or seat twice, or a seat on another date. Which
   spellings count as one name is only tested.
@@ -169,13 +190,13 @@ program would stop if they failed it. It's proved that in any plan that passes, 
 
 **Only tested**
 - That the search's teams pass that check, fill the booths, keep booked seats and keep fees and
-  relay low. On random small conferences of up to three dates, with and without bookings, it's
-  compared with a planner that tries every possibility, and has to equal it. On a large conference
-  with a known best cost, it has to come within 3%.
+  relay low. On random small conferences of up to three dates, with and without bookings, and with
+  sessions that have moved since, it's compared with a planner that tries every possibility, and has
+  to equal it. On a large conference with a known best cost, it has to come within 3%.
 - That planning again from a saved plan, with the same input, changes no seat and no fee unless it
-  closes a gap. test/replanned.py changes 120 drawn conferences twice each, and checks that, the
-  whole report and the saved file at each turn.
-- That a large day loses no more seats than it must after four kinds of change, and takes at most
+  closes a gap. test/replanned.py changes 120 drawn conferences twice each, and then does so again
+  with changes of time. It checks that, the whole report and the saved file at each turn.
+- That a large day loses no more seats than it must after six kinds of change, and takes at most
   twice as long as planning afresh.
 - That a crash, a power loss or a failing disk leaves the old bookings or the new ones.
 - That a day with many empty booths takes at most ten times as long as an ordinary one of its size,
