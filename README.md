@@ -144,41 +144,40 @@ planning afresh.
 
 ## What's proved and what's tested
 **Proved**
-- Each cell of the table of paths is true of the chosen teams. A pair that's called direct or relayed
-  really has those interpreters in the booths, with at most one relay, and it's `UNCOVERED` just when
-  they give it no such path.
-- A path has a `*` just when its booth, or the weaker leg of its relay, has exactly one person who
-  can take it. No other relay has more people on its weaker leg than the one that's shown.
+- The table of paths is true of the chosen teams. A pair that's called direct or relayed really has
+  those interpreters in the booths, with at most one relay. It's `UNCOVERED` just when it has no
+  such path.
+- A path has a `*` just when only one person can take it, or can take one leg of its relay. Of
+  several relays, the one that's shown has the most people on its weaker leg.
 - The table of booths has a row for each person who is seated and each empty booth, and no other.
-  Its "Works from" column is only tested.
-- A session's list of gaps has every empty booth and every requested pair that's uncovered, and
-  nothing else.
-- If the program judges a gap to be certain, then no plan that keeps the rules below could close it
-  with the people in the input. That those are the gaps that say "too few who work into" or "no
-  path" is only tested.
-- Each person is paid exactly once for each date on which they sit in a booth or are owed a booked
-  day, and for no other. An owed day is paid at its booked fee, and any other at their day fee. The
-  table of fees has a row for just those who are paid, and its total is the sum of their fees.
-  Writing cents as euros, and the lines for owed days with no seat, are only tested.
-- A seat follows just the session that "Planning again" describes. It never leaves a session that
-  still has its name and time, and never goes to another date or clear of its booked time. That the
-  search then keeps it is only tested.
-- The list of changes has every booked seat that isn't kept, every seat that's kept at a new time
-  and every seat that wasn't booked, and nothing else. A lost seat is `withdrawn` just when its
-  person has left or is away during its booked time. The list's order, that no row is repeated, and
-  its Session column are only tested.
-- An input with two people of one name, or two sessions of one name and time, never reaches the
-  planner. Nor do bookings that give a person's date or seat twice, or a seat on another date. Which
-  spellings count as one name is only tested.
-- Bookings are saved only after their plan has been printed. What the file then holds is only
-  tested.
-- The exit code is 3 if the plan couldn't be printed, or `--save` couldn't save it. Otherwise, once
-  a plan is printed, it's 0 if every booth is staffed and every requested pair has a path, and 1 if
-  not. An input that's read and refused, or bookings that are unreadable or refused, print no plan
-  and give 2. Once the options are accepted, it never exits with 0 without printing a plan.
+- The program finds every empty booth and uncovered pair, and counts nothing else as a gap.
+- When it judges that no choice of the available people could close a gap, it's right. That just
+  those gaps say "too few who work into" or "no path" is only tested.
+- Each person is paid exactly once for each date that they work or are owed, and for no other. An
+  owed day is paid at its booked fee, and any other at their day fee. The table of fees lists just
+  those who are paid, and its total is the sum of their fees.
+- A booked seat follows the session that "Planning again" describes. It never leaves a session that
+  still has its name and time, and never goes to one that shares no minute with its booked time.
+  This says where the seat is, and not that its person keeps it.
+- The list of changes has every seat that's lost, retimed or added, and nothing else. A lost seat is
+  `withdrawn` just when its person has left or is away during its booked time.
+- No plan is made from an input with two people of one name, or two sessions of one name and time.
+  Nor is one made from bookings that give a person's date or seat twice, or put a seat under the
+  wrong date.
+- Bookings are saved only after their plan has been printed.
+- The exit code is 3 if the plan couldn't be printed or saved. Otherwise a plan gives 0 if every
+  booth is staffed and every requested pair has a path, and 1 if not.
+- If the input or the bookings are refused, no plan is printed and the exit code is 2. Once the
+  options are accepted, the program never exits with 0 without printing a plan.
 
-The proofs of the tables stop at their rows and cells. Lining those up and joining them into the
-report is only tested.
+These proofs begin once the files have been read, and end before the text is written. So these jobs
+are only tested:
+- **Reading** the input, the bookings and the options. That includes which spellings count as one
+  name, and refusing a missing or damaged file of bookings instead of planning without it.
+- **Writing** the saved file and the report. That includes putting the tables together, amounts in
+  euros, the "Works from" column, the lines that start with `!`, the lines for owed days with no
+  seat, and the counts at the end. In the list of changes, it includes the Session column, the order
+  of the rows, and that none is repeated.
 
 **Checked on every run.** The search's teams go through a check before anything is printed, and the
 program would stop if they failed it. It's proved that in any plan that passes, whatever was booked:
@@ -190,20 +189,21 @@ program would stop if they failed it. It's proved that in any plan that passes, 
 
 **Only tested**
 - That the search's teams pass that check, fill the booths, keep booked seats and keep fees and
-  relay low. On random small conferences of up to three dates, with and without bookings, and with
-  sessions that have moved since, it's compared with a planner that tries every possibility, and has
-  to equal it. On a large conference with a known best cost, it has to come within 3%.
+  relay low. On random small conferences, the search has to equal a planner that tries every
+  possibility. They have up to three dates, and some have bookings or sessions that have moved. On a
+  large conference with a known best cost, it has to come within 3%.
+- That a booked person is never replaced to save money or relay. Those small conferences test it,
+  but REVIEWS.md has a larger one where it fails, so look over any `released` rows.
 - That planning again from a saved plan, with the same input, changes no seat and no fee unless it
   closes a gap. test/replanned.py changes 120 drawn conferences twice each, and then does so again
-  with changes of time. It checks that, the whole report and the saved file at each turn.
+  with changes of time. At each turn it also checks the whole report and the saved file.
 - That a large day loses no more seats than it must after six kinds of change, and takes at most
   twice as long as planning afresh.
 - That a crash, a power loss or a failing disk leaves the old bookings or the new ones.
 - That a day with many empty booths takes at most ten times as long as an ordinary one of its size,
   for five kinds of shortage.
-- The report as it's printed, including the "Works from" column, the lines that start with `!` and
-  the counts at the end. test/printed.py takes the names in the booths, works out every other line
-  and the exit code from the input, and compares them. It does so for 1,000 drawn conferences, with
-  gaps, absences and several dates, and for two large ones. The columns' spacing is checked on
+- The report as it's printed. test/printed.py takes the names in the booths, works out every other
+  line and the exit code from the input, and compares them. It does so for 1,000 drawn conferences,
+  with gaps, absences and several dates, and for two large ones. The columns' spacing is checked on
   examples.
-- Reading the input, the bookings and the options, and that the same input gives the same plan.
+- That the same input gives the same plan.
