@@ -1,5 +1,88 @@
 # Reviews
 
+## 2027-01-09, at bd4dfa8
+One new bug was found. The bug in the review below is still open.
+
+### Bug: after cancellations, a booked person is sent home on full pay for nothing
+This script writes an afternoon in three rooms, and bookings that staffed it with no gaps. Dora and
+Nuria have since left, so there are 21 people for 20 seats. Each row has a name, what they work
+into, what they understand, their fee and their booked seat.
+
+```python
+import json
+spoken = {"A": "pl es it", "B": "pl fr en", "C": "fr it pl"}
+booths = {"A": "es fr de", "B": "es en fr de", "C": "es en de"}
+rows = [row.split() for row in """Ana fr en 700 B:fr; Bea es de 750 A:es
+  Carl de,fr fr,es 450 A:de; Dora fr it 950 A:fr; Eva de,en it 550 A:de; Finn en fr 650 B:en
+  Gil de,fr it,fr 450 C:de; Hans de en 650 -; Iria es,de it 500 C:es; Jan de,fr pl 600 B:de
+  Kai es,en de 550 B:es; Lena de en 550 B:de; Max de,fr es 700 C:de; Nuria es fr 450 A:es
+  Olga es de,pl 600 C:es; Paul fr pl 850 B:fr; Quinn en it 950 -; Rose en de 550 B:en
+  Sara es en,de 450 B:es; Teo es de 850 -; Ula fr de,pl 900 A:fr; Vera en pl,es 550 C:en
+  Will en it,fr 900 C:en""".replace("\n", ";").split(";")]
+when = "2027-03-08 15:00-18:00"
+sessions = [{"name": room, "when": when, "spoken": spoken[room].split(),
+             "booths": [{"language": into, "people": 2} for into in booths[room].split()]}
+            for room in "ABC"]
+people = [{"name": name, "speaks": into.split(","), "understands": heard.split(","),
+           "day_fee": int(fee)}
+          for name, into, heard, fee, _ in rows if name not in ["Dora", "Nuria"]]
+booked = [{"interpreter": name, "date": when[:10], "fee": int(fee),
+           "seats": [{"session": seat[0], "when": when, "booth": seat[2:]}]}
+          for name, _, _, fee, seat in rows if seat != "-"]
+json.dump({"sessions": sessions, "interpreters": people}, open("day.json", "w"))
+json.dump({"bookings": booked}, open("booked.json", "w"))
+```
+
+    tmp/main --booked booked.json day.json
+
+**The right answer** keeps Will in the en booth of C. He's booked there, he's free, and he's owed
+his 900 either way. README.md says that a booked person may be moved to close a gap, and releasing
+him closes none. It allows that the search may miss the best plan, but no owner would pay one person
+to stay at home and hire another who can do less. There's a plan with no gaps that keeps him,
+releases 5 seats and costs 12750.00. The program prints it if the interpreters are listed in reverse.
+
+**The program** released Will, who understands Italian and French, and gave that very seat to Quinn,
+who wasn't booked and understands only Italian. It released 9 seats and exited with 0:
+
+    released   Will         en     C, 2027-03-08 15:00-18:00
+    added      Quinn        en     C, 2027-03-08 15:00-18:00
+    Total              13700.00
+    Will is owed 900.00 for 2027-03-08, with no seat.
+
+Putting Will back, and changing nothing else, leaves no gap, saves 950 and relays one pair fewer.
+Bea and Kai also swap rooms, though swapping them back leaves no gap. Once the plan is saved,
+planning again says `No changes.`
+
+Unlike the earlier bug, this needs no long list of interpreters, and the plan costs more, not less.
+It showed on days with few people to spare, and depends on their order: 5 of 100 other orders of
+this list had a release that could be undone by putting one person back, or by swapping two. So did
+9 of 7,728 drawn replans with up to 28 people, and at least 5 of 471 with up to four rooms and
+staggered times. In one of those, with no gaps, it released 31 seats where 16 would do. It's older
+than the last ticket, since c4d2ece releases the same seats.
+
+### For the owner to decide
+These use the people in examples/hearing.json, except for the last.
+- **Of two `--booked` files, the first is ignored without a word,** even if it doesn't exist. With
+  `--booked monday.json --booked wednesday.json --save monday.json`, Monday's team was `added`
+  afresh, and Tom's agreed fee of 500 was overwritten with his present 620.
+- **A day that's been worked is planned again like any other.** Tom works on Monday, and is then
+  taken off the list because he can't come on Wednesday. His fee for Monday is dropped, and Zofia is
+  `added` and paid for that day. README.md doesn't warn that he should be marked `away` instead.
+- **A fresh plan can hire the dearer of two people who are otherwise the same.** In 4 of 1,927 drawn
+  days, someone who wasn't hired was cheaper than someone who was, and had all of their languages.
+  The worst paid 950 for what another person would do for 750.
+
+### What else was tried, with no fault found
+- The ticket's second "must hold", against the program built at c4d2ece. In 1,906 runs where no seat
+  follows a session, the reports, saved bookings and exit codes were the same, on one core or four.
+- 1,155 replans where each person who left had a dearer double. Nobody else lost a seat.
+- 7,344 replans, and their fresh plans, with and without 5 to 40 cheap spare people for each booth.
+  The spares never brought more gaps, or as many and more lost seats.
+- Ten days of nine sessions, with one person away for one day. It took 3 s, and no other day changed.
+- Options that are empty, misplaced or at their limits. `--save` to a private file, a dangling link,
+  odd and long names, and past a limit on file size. Twenty runs saving one file at once, and runs
+  that were interrupted or killed, left the bookings whole.
+
 ## 2027-01-08, at bdac774
 One bug was found. It's rare, and needs a long list of interpreters.
 
