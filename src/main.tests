@@ -825,3 +825,21 @@ test "it stays in a session that still has its name and time" with scenarios {
     expect run_command("--booked booked.json -", input: input) == CommandResult { stdout: expected }
   })
 }
+
+test "an option that's given twice is refused, and nothing is printed or saved" with scenarios {
+  (options, name) = each(
+    ("--booked booked.json --booked other.json --save booked.json", "--booked"),
+    ("--booked=booked.json --save booked.json --booked booked.json", "--booked"),
+    ("--save other.json --save=booked.json", "--save"),
+    ("--save=booked.json --save=booked.json", "--save"),
+    ("--relay-cost 100 --save booked.json --relay-cost=100", "--relay-cost"),
+  )
+  with_tool(() => {
+    write_file("booked.json", hearing_bookings)
+    write_file("other.json", `{"bookings": []}`)
+    result = run_command(each("{options} hearing.json", "hearing.json {options}"))
+    expect result.exit_code == 2 and result.stdout == ""
+    expect result.stderr.contains("{name} was given twice")
+    expect saved_bookings() == hearing_bookings and read_file("other.json") == `{"bookings": []}`
+  })
+}
