@@ -43,7 +43,8 @@ Spanish booth. A booth that can't be filled is `EMPTY`, and a pair with no path 
 of those also gets a line that starts with `!` and says why.
 
 The exit code is 0 for a complete plan, 1 for a plan with gaps, 2 for bad input, and 3 if the output
-or the bookings couldn't be written.
+or the bookings couldn't be written. An option that's given twice is bad input, even with the same
+value.
 
 ## The input
 It's one JSON file, or `-` for standard input. This is examples/hearing.json:

@@ -76,7 +76,7 @@ fn main() -> u8 {
   claim after conference.parse(_) returned _ { io.write_stdout called or read_bookings failed _ }
   claim if result == 0 { io.write_stdout returned _ or cli.read failed _ }
 
-  options = cli.read<Options>("booths") catch e { return cli.report(e) }
+  options = cli.read<Options>("booths", reject_repeats: true) catch e { return cli.report(e) }
   source = io.reader_or_stdin(options.file.path()).read_all() catch e {
     return report_error(exit_bad_input, "{e}")
   }
