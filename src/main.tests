@@ -843,3 +843,120 @@ test "an option that's given twice is refused, and nothing is printed or saved" 
     expect saved_bookings() == hearing_bookings and read_file("other.json") == `{"bookings": []}`
   })
 }
+
+test "a team keeps its session when another of that name is dropped" with scenarios {
+  written = `
+    {"bookings": [
+      {"interpreter": "Tom", "date": "2027-03-08", "fee": 620, "seats": [
+        {"session": "Hearing", "when": "2027-03-08 12:45-16:00", "booth": "en"}]},
+      {"interpreter": "Zoe", "date": "2027-03-08", "fee": 620, "seats": [
+        {"session": "Hearing", "when": "2027-03-08 09:00-13:00", "booth": "en"}]}]}
+    `
+  input = `
+    {"sessions": [
+      {"name": "Hearing", "when": "2027-03-08 09:00-13:00", "spoken": ["es"],
+       "booths": [{"language": "en", "people": 1}]}],
+     "interpreters": [
+      {"name": "Tom", "understands": ["es"], "speaks": ["en"], "day_fee": 620},
+      {"name": "Zoe", "understands": ["es"], "speaks": ["en"], "day_fee": 620}]}
+    `
+  expected = """
+    == Hearing, 2027-03-08 09:00-13:00 ==
+
+    Booth  Interpreter  Works from
+    en     Zoe          es
+
+    Spoken  To en
+    es      direct*
+
+    == Changes ==
+
+    Change    Interpreter  Booth  Session
+    released  Tom          en     Hearing, 2027-03-08 12:45-16:00
+
+    == Fees ==
+
+    Interpreter  Days      EUR
+    Tom             1   620.00
+    Zoe             1   620.00
+    Total              1240.00
+
+    Tom is owed 620.00 for 2027-03-08, with no seat.
+
+    Language pairs: 1 direct, 0 by relay, 0 uncovered.
+    A * marks a path that depends on one person.
+
+    """
+  with_tool(() => {
+    write_file("booked.json", written)
+    expect run_command("--booked booked.json -", input: input) == CommandResult { stdout: expected }
+  })
+}
+
+test "when one of two parallel sessions slips, each keeps its team" with scenarios {
+  written = `
+    {"bookings": [
+      {"interpreter": "Ana", "date": "2027-03-08", "fee": 500, "seats": [
+        {"session": "Workshop", "when": "2027-03-08 09:00-11:00", "booth": "en"}]},
+      {"interpreter": "Bea", "date": "2027-03-08", "fee": 500, "seats": [
+        {"session": "Workshop", "when": "2027-03-08 09:00-11:00", "booth": "en"}]},
+      {"interpreter": "Carl", "date": "2027-03-08", "fee": 500, "seats": [
+        {"session": "Workshop", "when": "2027-03-08 09:00-12:00", "booth": "en"}]},
+      {"interpreter": "Dora", "date": "2027-03-08", "fee": 500, "seats": [
+        {"session": "Workshop", "when": "2027-03-08 09:00-12:00", "booth": "en"}]}]}
+    `
+  input = `
+    {"sessions": [
+      {"name": "Workshop", "when": "2027-03-08 09:00-12:00", "spoken": ["es"],
+       "booths": [{"language": "en", "people": 2}]},
+      {"name": "Workshop", "when": "2027-03-08 09:15-11:15", "spoken": ["es"],
+       "booths": [{"language": "en", "people": 2}]}],
+     "interpreters": [
+      {"name": "Ana", "understands": ["es"], "speaks": ["en"], "day_fee": 500},
+      {"name": "Bea", "understands": ["es"], "speaks": ["en"], "day_fee": 500},
+      {"name": "Carl", "understands": ["es"], "speaks": ["en"], "day_fee": 500},
+      {"name": "Dora", "understands": ["es"], "speaks": ["en"], "day_fee": 500}]}
+    `
+  expected = """
+    == Workshop, 2027-03-08 09:00-12:00 ==
+
+    Booth  Interpreter  Works from
+    en     Carl         es
+    en     Dora         es
+
+    Spoken  To en
+    es      direct
+
+    == Workshop, 2027-03-08 09:15-11:15 ==
+
+    Booth  Interpreter  Works from
+    en     Ana          es
+    en     Bea          es
+
+    Spoken  To en
+    es      direct
+
+    == Changes ==
+
+    Change   Interpreter  Booth  Session
+    retimed  Ana          en     Workshop, 2027-03-08 09:15-11:15
+    retimed  Bea          en     Workshop, 2027-03-08 09:15-11:15
+
+    == Fees ==
+
+    Interpreter  Days      EUR
+    Ana             1   500.00
+    Bea             1   500.00
+    Carl            1   500.00
+    Dora            1   500.00
+    Total              2000.00
+
+    Language pairs: 2 direct, 0 by relay, 0 uncovered.
+    A * marks a path that depends on one person.
+
+    """
+  with_tool(() => {
+    write_file("booked.json", written)
+    expect run_command("--booked booked.json -", input: input) == CommandResult { stdout: expected }
+  })
+}
