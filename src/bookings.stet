@@ -67,6 +67,15 @@ pub fn Bookings.of(take entries: List<Booking>) -> Bookings {
   Bookings { entries, by_person }
 }
 
+// Some booked seat has exactly this session's name and time, whoever its person is.
+pub spec fn Bookings.has_seat_in(self, session: Name, when: Period) -> Bool {
+  any entry in @entries {
+    any seat in entry.seats {
+      name_key(seat.session) == name_key(session) and seat.when == when
+    }
+  }
+}
+
 // The person's booked days, even those that have lapsed.
 pub fn Bookings.held_by(self, person: Interpreter) -> List<Booking> {
   @by_person.get(name_key(person.name)) else []

@@ -119,6 +119,13 @@ pub fn find(plan: Plan, interpreters: [Interpreter], booked: Bookings) -> List<C
     }
   }
 
+  // Nobody is retimed into a session that anyone is booked for as it stands.
+  claim every change in result {
+    if change.kind is :retimed {
+      not booked.has_seat_in(change.place.seat.session, change.place.seat.when)
+    }
+  }
+
   planned = planned_places(plan)
   held = held_places(booked, plan)
   losses(lost_places(planned, held), interpreters)

@@ -60,7 +60,7 @@ pub fn badness(
   lost = booked.sum(entry => entry.seats.count(seat => not seatings.any(booth => {
     booth.language == seat.booth
       and booth.members.any(member => member.name == entry.interpreter)
-      and session_of(seat, conference.sessions) == booth.session
+      and session_of(seat, conference.sessions, booked) == booth.session
   })))
 
   empty = seatings.count(booth => booth.members.is_empty())
@@ -68,12 +68,14 @@ pub fn badness(
 }
 
 // The position of the session with the seat's name and time, or else of the one that it follows.
-fn session_of(seat: Seat, sessions: [Session]) -> Size? {
+fn session_of(seat: Seat, sessions: [Session], booked: [Booking]) -> Size? {
   if sessions.find_where(one => one.name == seat.session and one.when == seat.when) is some(at) {
     return at
   }
 
+  seats = booked.flat_map(entry => entry.seats)
   shared = sessions.map(one => {
+    if seats.any(other => other.session == one.name and other.when == one.when) { return 0 }
     if one.name != seat.session or are_apart(one.when, seat.when) { return 0 }
     ends = [one.when.start, one.when.end, seat.when.start, seat.when.end].sorted()
     ends[2] - ends[1]

@@ -165,14 +165,18 @@ def minutes(when):
     return set(range(start, end))
 
 
-def follow(place, sessions):
-    """Returns the booked place, at the time of the session that it follows."""
+def follow(place, sessions, taken):
+    """Returns the booked place, at the time of the session that it follows.
+
+    `taken` has the session and the time of every booked seat.
+    """
     *rest, name, when = place
     times = [session["when"] for session in sessions
              if key(session["name"]) == key(name) and overlap(session["when"], when)]
-    if when in times or not times:
+    free = [time for time in times if (key(name), time) not in taken]
+    if when in times or not free:
         return place
-    return *rest, name, max(times, key=lambda other: len(minutes(other) & minutes(when)))
+    return *rest, name, max(free, key=lambda other: len(minutes(other) & minutes(when)))
 
 
 def check_changes(table, planned, people, followed):
@@ -258,7 +262,9 @@ def check(conference, result, booked=None, saved=None):
         seats += [(person["name"], session["when"]) for team in teams.values() for person in team]
         staffed.append((session, teams))
 
-    followed = [(place, follow(place, conference["sessions"])) for place in places(booked or [])]
+    held = places(booked or [])
+    taken = {(key(session), when) for *_, session, when in held}
+    followed = [(place, follow(place, conference["sessions"], taken)) for place in held]
     for session, teams in staffed:
         check_empty_booths(session, teams, people, seats)
         check_lost_seats(session, teams, people, seats, followed)
