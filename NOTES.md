@@ -6,9 +6,6 @@
   and is still owed the day. Someone who is away only during the booked time keeps the seat, but if
   it's their only one then the day lapses, and they're paid `day_fee` in place of the booked fee.
   The alternative is to go by the new time, or to say that a day with a kept seat never lapses.
-- **What if two of a person's seats follow to the same booth, as when two sessions are merged?** We
-  assume that sitting there keeps both. They count as two in the aims, and share one `retimed` row.
-  The alternative is to keep one and release the other.
 
 ## Rules that must always hold
 1. Every requested pair has a real path with at most one relay, or is reported as uncovered.
@@ -56,11 +53,13 @@
 - A seat is a booth in the session of a given name and time. If there's no such session, it follows
   the one of that name that shares the most minutes with its booked time, or the first in the input
   on a tie. So renaming a session, or moving it clear of its booked time, loses all of its seats.
+- It passes over any session whose exact name and time a booked seat has, even if that seat's person
+  has left or its booth is gone. So if a session is stretched over a dropped one of its name, both
+  teams follow to it, and neither comes first. If it's left as it was, it keeps its own team.
 - The session is chosen by its name and time alone. If it lacks the booth, or the person can't sit
   there, the seat is lost, even if another session of that name would do.
-- A seat that has followed counts the same as one that hasn't. So if a session is dropped while
-  another of its name overlaps it, both teams are booked for the one that's left, and neither comes
-  first.
+- A seat that has followed counts the same as one that hasn't. If two of a person's seats follow to
+  one booth, sitting there keeps both. They count as two in the aims, and share one `retimed` row.
 - A seat that's kept at a new time is listed as `retimed`, and saved with that time. A lost seat is
   listed with its booked time.
 - A booked name that matches nobody is someone who has left, even if it's only misspelled.

@@ -108,8 +108,12 @@ added      Zofia        en     Witness hearing, 2027-03-08 09:30-13:00
 
 A seat follows its session to a new time. If no session has a booked seat's name and time, it goes
 to the session of that name that shares the most minutes with the booked time, or the first in the
-input on a tie. If none shares a minute, it's lost. A seat that's kept at a new time is saved with
-that time, and listed after the lost seats and before the added ones:
+input on a tie. It passes over any session whose exact name and time anyone's booked seat has, and
+is lost if none of the others shares a minute. Sessions of one name that slip together may still mix
+their teams, so give them distinct names, such as "Workshop A" and "Workshop B".
+
+A seat that's kept at a new time is saved with that time, and listed after the lost seats and before
+the added ones:
 
 ```
 retimed  Tom          en     Witness hearing, 2027-03-08 09:45-13:15
@@ -159,7 +163,8 @@ planning afresh.
   those who are paid, and its total is the sum of their fees.
 - A booked seat follows the session that "Planning again" describes. It never leaves a session that
   still has its name and time, and never goes to one that shares no minute with its booked time.
-  This says where the seat is, and not that its person keeps it.
+  Nobody is `retimed` into a session that anyone is booked for as it stands. This says where the
+  seat is, and not that its person keeps it.
 - The list of changes has every seat that's lost, retimed or added, and nothing else. A lost seat is
   `withdrawn` just when its person has left or is away during its booked time.
 - No plan is made from an input with two people of one name, or two sessions of one name and time.

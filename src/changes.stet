@@ -37,10 +37,15 @@ spec fn is_same(one: Place, other: Place) -> Bool {
 }
 
 // Sitting in `taken` keeps `held`: it's the same person and booth, in the session that it follows.
-spec fn keeps(taken: Place, held: Place, plan: Plan) -> Bool {
+spec fn keeps(taken: Place, held: Place, plan: Plan, booked: Bookings) -> Bool {
   name_key(taken.interpreter) == name_key(held.interpreter)
     and name_key(taken.seat.session) == name_key(held.seat.session)
-    and is_current_time(taken.seat.when, held.seat, plan.sessions.map(staffed => staffed.session))
+    and is_current_time(
+      taken.seat.when,
+      held.seat,
+      plan.sessions.map(staffed => staffed.session),
+      booked,
+    )
     and name_key(taken.seat.booth.code) == name_key(held.seat.booth.code)
 }
 
@@ -60,19 +65,23 @@ spec fn is_booked(place: Place, booked: Bookings) -> Bool {
 }
 
 spec fn is_lost(place: Place, plan: Plan, booked: Bookings) -> Bool {
-  is_booked(place, booked)
-    and every taken: Place { not (is_planned(taken, plan) and keeps(taken, place, plan)) }
+  is_booked(place, booked) and every taken: Place {
+    not (is_planned(taken, plan) and keeps(taken, place, plan, booked))
+  }
 }
 
 spec fn is_retimed(place: Place, plan: Plan, booked: Bookings) -> Bool {
   is_planned(place, plan) and any held: Place {
-    is_booked(held, booked) and keeps(place, held, plan) and held.seat.when != place.seat.when
+    is_booked(held, booked)
+      and keeps(place, held, plan, booked)
+      and held.seat.when != place.seat.when
   }
 }
 
 spec fn is_added(place: Place, plan: Plan, booked: Bookings) -> Bool {
-  is_planned(place, plan)
-    and every held: Place { not (is_booked(held, booked) and keeps(place, held, plan)) }
+  is_planned(place, plan) and every held: Place {
+    not (is_booked(held, booked) and keeps(place, held, plan, booked))
+  }
 }
 
 // They're no longer among the interpreters, or are away during any of the seat.
@@ -192,10 +201,12 @@ fn held_places(booked: Bookings, plan: Plan) -> List<HeldPlace> {
   }
 
   claim every one in result {
-    every taken: Place { is_same(taken, one.now) == keeps(taken, one.booked, plan) }
+    every taken: Place {
+      is_same(taken, one.now) == keeps(taken, one.booked, plan, booked)
+    }
   }
 
-  timetable = Timetable(plan.sessions.map(staffed => staffed.session))
+  timetable = Timetable(plan.sessions.map(staffed => staffed.session), booked)
   booked_places(booked).map(place => HeldPlace {
     booked: place,
     now: Place { ..place, seat: timetable.follow(place.seat) },

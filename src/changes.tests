@@ -58,6 +58,10 @@ test "retimed seats are in the plan's order" {
 }
 
 test "seats that follow to the same booth are all kept, and share one row" {
-  times = each("09:00-11:00 11:00-13:00", "09:00-13:00 09:00-12:59")
+  times = each("09:00-11:00 11:00-13:00", "09:00-13:01 09:00-12:59")
   expect changes_from([booking_at("Ana", times)]) == "retimed Ana, added Blas"
+}
+
+test "a seat doesn't follow to a session that its own holder is booked for" {
+  expect changes_from([booking_at("Ana", "09:00-13:00 09:00-12:59")]) == "released Ana, added Blas"
 }

@@ -70,6 +70,7 @@ pub fn Draft.new(
   interpreters: [Interpreter],
   relay_cost: Price,
   held: Map<PersonId, Booking>,
+  timetable: Timetable,
 ) -> Draft {
   var languages = List<Language>()
   for session in sessions {
@@ -77,7 +78,6 @@ pub fn Draft.new(
     for booth in session.booths { languages.push_unique(booth.language) }
   }
 
-  timetable = Timetable(sessions)
   var holders = Map<SeatKey, List<PersonId>>()
   for id, entry in held {
     for seat in entry.seats {

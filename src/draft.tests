@@ -1,4 +1,4 @@
-import ./fixtures { booking, person, seat, session }
+import ./fixtures { booked, booking, person, seat, session }
 
 // Booths 0 and 1 are the morning's Spanish and French, 2 overlaps them, and 3 comes after them.
 fn empty_day() -> Draft {
@@ -8,7 +8,7 @@ fn empty_day() -> Draft {
     session("13:00-15:00", "en", "es"),
   ]
   people = [person("Ana", "en pl", "es", 600), person("Blaise", "es", "fr", 400)]
-  Draft(sessions, people, 100, Map())
+  Draft(sessions, people, 100, Map(), Timetable(sessions, booked([])))
 }
 
 const ana = 0
@@ -59,7 +59,8 @@ test "nobody scores better than the ideal person, and asking changes nothing" {
 test "a booked seat is lost until its holder sits in it, and an owed day costs nothing more" {
   morning = session("09:00-13:00", "en", "es fr", 1)
   owed = Map.of_pairs([(PersonId(ana), booking("Ana", 900, [seat(morning, "fr")]))])
-  var draft = Draft([morning], [person("Ana", "en", "es fr", 600)], 100, owed)
+  timetable = Timetable([morning], booked(owed.values()))
+  var draft = Draft([morning], [person("Ana", "en", "es fr", 600)], 100, owed, timetable)
   draft.seat(ana, 0)
   expect draft.score() == Score { empty_booths: 1, uncovered_pairs: 1, lost_seats: 1 }
 

@@ -132,6 +132,14 @@ test "a seat isn't kept if its session has moved into an absence" {
   expect chosen([session("09:15-13:15", "en", "es", 1)], people, held: held) == "Blas"
 }
 
+test "a seat doesn't follow to a session whose own team has left" {
+  hearing = session("09:00-13:00", "en", "es", 1)
+  ana = Interpreter { ..person("Ana", "en", "es", 700), away: [period("2027-03-08 14:00-15:00")] }
+  dropped = booking("Ana", 500, [seat(session("12:00-15:00", "en", "es"), "es")])
+  held = [dropped, booking("Gone", 500, [seat(hearing, "es")])]
+  expect chosen([hearing], [ana, person("Blas", "en", "es")], held: held) == "Blas"
+}
+
 test "when sessions are merged, the person with two of their seats comes before one with one" {
   seats = ["09:00-10:00", "10:00-11:00", "11:00-12:00"].map(
     times => seat(session(times, "en", "es"), "es")

@@ -1,11 +1,17 @@
-import ./fixtures { period, seat, session }
+import ./fixtures { booked, booking, period, seat, session }
 
 fn booked_seat() -> Seat { seat(session("10:00-12:00", "en", "es"), "es") }
+
+// Where that seat is now, if someone else is booked for `others`.
+fn followed(sessions: [Session], others: [Seat] = []) -> Seat {
+  held = booked([booking("Ana", 500, [booked_seat()]), booking("Blas", 500, others)])
+  Timetable(sessions, held).follow(booked_seat())
+}
 
 // The time of a seat that was booked for 10:00-12:00, once the hearings are at these times.
 fn followed_to(times: Str) -> Text {
   hearings = times.words().map(one => session(one, "en", "es"))
-  "{Timetable(hearings).follow(booked_seat()).when}".trim_prefix("2027-03-08 ")
+  "{followed(hearings).when}".trim_prefix("2027-03-08 ")
 }
 
 test followed_to {
@@ -23,22 +29,38 @@ test followed_to {
 
 test "a seat follows any spelling of its session's name, and keeps its own" {
   later = Session { ..session("10:15-12:15", "en", "es"), name: " HEARING" }
-  expect Timetable([later]).follow(booked_seat()) == Seat { ..booked_seat(), when: later.when }
+  expect followed([later]) == Seat { ..booked_seat(), when: later.when }
 }
 
 test "it doesn't follow another name, or to another date" {
   later = session("10:15-12:15", "en", "es")
   other = each(Session { ..later, name: "Ruling" }, Session { ..later, when: period("2027-03-09") })
-  expect Timetable([other]).follow(booked_seat()) == booked_seat()
+  expect followed([other]) == booked_seat()
 }
 
 test "another session at the booked time doesn't hold it back" {
   ruling = Session { ..session("10:00-12:00", "en", "es"), name: "Ruling" }
   later = session("10:15-12:15", "en", "es")
-  expect Timetable([ruling, later]).follow(booked_seat()).when == later.when
+  expect followed([ruling, later]).when == later.when
 }
 
 test "the session is chosen whether or not it has the booth" {
   sessions = [session("11:00-13:00", "en", "es"), session("10:15-12:15", "en", "fr")]
-  expect Timetable(sessions).follow(booked_seat()).when == sessions[1].when
+  expect followed(sessions).when == sessions[1].when
+}
+
+test "it passes over a session that anyone is booked for, in any booth and any spelling" {
+  sessions = [session("10:15-12:15", "en", "es"), session("11:00-13:00", "en", "es")]
+  other = Seat { ..seat(sessions[0], each("es", "fr")), session: each("Hearing", " HEARING") }
+  expect followed(sessions, [other]).when == sessions[1].when
+  expect followed(sessions[..1], [other]) == booked_seat()
+}
+
+test "only a seat with the session's exact name and time keeps others out" {
+  later = session("10:15-12:15", "en", "es")
+  other = each(
+    Seat { ..seat(later, "es"), session: "Ruling" },
+    Seat { ..seat(later, "es"), when: period("2027-03-08 10:15-12:16") },
+  )
+  expect followed([later], [other]).when == later.when
 }
