@@ -645,7 +645,93 @@ test "a session that shares no minute with its booked time loses its seats" with
   })
 }
 
-test "the booked time says whether a day is owed, even once its session has moved" with scenarios {
+test "a kept seat is paid and saved at its agreed fee" with scenarios {
+  changes = """
+    Change   Interpreter  Booth  Session
+    retimed  Inés         es     Witness hearing, 2027-03-08 09:45-13:15
+    retimed  Mateo        es     Witness hearing, 2027-03-08 09:45-13:15
+    retimed  Emily        en     Witness hearing, 2027-03-08 09:45-13:15
+    retimed  Tom          en     Witness hearing, 2027-03-08 09:45-13:15
+    """
+  input = hearing_at("09:45-13:15").replace("620", `900, "away": ["2027-03-08 09:00-09:45"]`)
+  with_tool(() => {
+    write_file("booked.json", hearing_bookings)
+    expect run_command("--booked booked.json --save booked.json -", input: input)
+      == CommandResult { stdout: hearing_plan_at("09:45-13:15", changes) }
+    expect run_command("--booked booked.json -", input: input)
+      == CommandResult { stdout: hearing_plan_at("09:45-13:15", "No changes.") }
+  })
+}
+
+test "only someone who can make neither time has withdrawn from a seat that moved" with scenarios {
+  written = `
+    {"bookings": [
+      {"interpreter": "Ana", "date": "2027-03-08", "fee": 500, "seats": [
+        {"session": "Hearing", "when": "2027-03-08 09:00-13:00", "booth": "en"}]},
+      {"interpreter": "Bea", "date": "2027-03-08", "fee": 510, "seats": [
+        {"session": "Hearing", "when": "2027-03-08 09:00-13:00", "booth": "en"}]},
+      {"interpreter": "Carl", "date": "2027-03-08", "fee": 520, "seats": [
+        {"session": "Hearing", "when": "2027-03-08 09:00-13:00", "booth": "en"}]},
+      {"interpreter": "Dora", "date": "2027-03-08", "fee": 530, "seats": [
+        {"session": "Hearing", "when": "2027-03-08 09:00-13:00", "booth": "fr"}]},
+      {"interpreter": "Eva", "date": "2027-03-08", "fee": 540, "seats": [
+        {"session": "Hearing", "when": "2027-03-08 09:00-13:00", "booth": "fr"}]}]}
+    `
+  input = `
+    {"sessions": [
+      {"name": "Hearing", "when": "2027-03-08 10:00-14:00", "spoken": ["es"],
+       "booths": [{"language": "en", "people": 1}]}],
+     "interpreters": [
+      {"name": "Ana", "understands": ["es"], "speaks": ["en"], "day_fee": 500},
+      {"name": "Bea", "understands": ["es"], "speaks": ["en"], "day_fee": 900,
+       "away": ["2027-03-08 09:00-10:01"]},
+      {"name": "Carl", "understands": ["es"], "speaks": ["en"], "day_fee": 900,
+       "away": ["2027-03-08 13:00-14:00"]},
+      {"name": "Dora", "understands": ["es"], "speaks": ["fr"], "day_fee": 900,
+       "away": ["2027-03-08 09:00-10:00"]},
+      {"name": "Eva", "understands": ["es"], "speaks": ["en"], "day_fee": 900,
+       "away": ["2027-03-08 09:00-09:30", "2027-03-08 13:30-14:00"]}]}
+    `
+  expected = """
+    == Hearing, 2027-03-08 10:00-14:00 ==
+
+    Booth  Interpreter  Works from
+    en     Ana          es
+
+    Spoken  To en
+    es      direct*
+
+    == Changes ==
+
+    Change     Interpreter  Booth  Session
+    withdrawn  Bea          en     Hearing, 2027-03-08 09:00-13:00
+    released   Carl         en     Hearing, 2027-03-08 09:00-13:00
+    released   Dora         fr     Hearing, 2027-03-08 09:00-13:00
+    withdrawn  Eva          fr     Hearing, 2027-03-08 09:00-13:00
+    retimed    Ana          en     Hearing, 2027-03-08 10:00-14:00
+
+    == Fees ==
+
+    Interpreter  Days      EUR
+    Ana             1   500.00
+    Carl            1   520.00
+    Dora            1   530.00
+    Total              1550.00
+
+    Carl is owed 520.00 for 2027-03-08, with no seat.
+    Dora is owed 530.00 for 2027-03-08, with no seat.
+
+    Language pairs: 1 direct, 0 by relay, 0 uncovered.
+    A * marks a path that depends on one person.
+
+    """
+  with_tool(() => {
+    write_file("booked.json", written)
+    expect run_command("--booked booked.json -", input: input) == CommandResult { stdout: expected }
+  })
+}
+
+test "someone who can make just one of a session's times is owed the booked fee" with scenarios {
   with_tool(() => {
     write_file("booked.json", hearing_bookings)
     input = hearing_at("10:00-13:30")
@@ -660,7 +746,7 @@ test "the booked time says whether a day is owed, even once its session has move
     away_earlier = input.replace("620", `999, "away": ["2027-03-08 09:00-10:00"]`)
     kept = run_command("--booked booked.json -", input: away_earlier).stdout
     expect kept.contains("retimed  Tom          en     Witness hearing, 2027-03-08 10:00-13:30")
-    expect kept.contains("Tom             1   999.00")
+    expect kept.contains("Tom             1   620.00")
   })
 }
 
