@@ -1,8 +1,9 @@
 // What a plan costs, with the booked days that are still owed.
 import time
 import ./bookings { Booking, Bookings, Seat, is_owed }
-import ./conference { Interpreter }
+import ./conference { Interpreter, name_key }
 import ./plan { Plan, sits_in }
+import ./timetable { is_current_time }
 
 pub data Fee { days: Size, cents: i128 }
 
@@ -17,6 +18,16 @@ pub spec fn is_owed_for(date: time.Date, person: Interpreter, booked: Bookings) 
 pub spec fn is_paid(person: Interpreter, plan: Plan, booked: Bookings) -> Bool {
   (any staffed in plan.sessions { sits_in(staffed, person.name) })
     or any entry in booked.entries { is_owed(entry, person) }
+}
+
+// It's this person's day, and they're seated at the time that one of its seats has now.
+spec fn has_kept_seat(entry: Booking, person: Interpreter, plan: Plan, booked: Bookings) -> Bool {
+  name_key(entry.interpreter) == name_key(person.name) and any seat in entry.seats {
+    any staffed in plan.sessions {
+      is_current_time(staffed.session.when, seat, plan.sessions.map(one => one.session), booked)
+        and any team in staffed.teams { team.members.has(person) }
+    }
+  }
 }
 
 pub fn fee_of(person: Interpreter, plan: Plan, booked: Bookings) -> Fee {
@@ -51,6 +62,15 @@ fn paid_days(person: Interpreter, plan: Plan, booked: Bookings) -> List<Booking>
       and every entry in booked.entries {
         if entry.date == day.date and is_owed(entry, person) { day.fee == entry.fee }
       }
+  }
+
+  // A day with a kept seat is paid at its booked fee, whatever the rule for lapsing says.
+  claim every day in result {
+    every entry in booked.entries {
+      if entry.date == day.date and has_kept_seat(entry, person, plan, booked) {
+        day.fee == entry.fee
+      }
+    }
   }
 
   seats = seats_of(person.name, plan)

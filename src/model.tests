@@ -101,8 +101,12 @@ pub fn cents_paid(
   var cents = 0
   for entry in booked {
     if entry.interpreter != one.name { continue }
-    withdrawn =
-      entry.seats.count(seat => not one.away.all(absence => are_apart(absence, seat.when)))
+    withdrawn = entry.seats.count(seat => {
+      at = session_of(seat, conference.sessions, booked)
+      times = [seat.when, at.map(found => conference.sessions[found].when) else seat.when]
+      not times.any(when => one.away.all(absence => are_apart(absence, when)))
+    })
+
     if withdrawn > 0 and withdrawn == entry.seats.size { continue }
     cents += entry.fee.units
     dates.retain(date => date != entry.date)

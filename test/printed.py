@@ -154,9 +154,11 @@ def place_key(place):
     return tuple(key(part) for part in place)
 
 
-def has_withdrawn(name, when, people):
+def has_withdrawn(place, now, people):
+    """They've left, or can make neither the seat's booked time nor the one that it has now."""
     return all(any(overlap(absence, when) for absence in person.get("away", []))
-               for person in people.values() if key(person["name"]) == key(name))
+               for person in people.values() if key(person["name"]) == key(place[0])
+               for when in (place[3], now[3]))
 
 
 def minutes(when):
@@ -183,7 +185,7 @@ def check_changes(table, planned, people, followed):
     seated = {place_key(place) for place in planned}
     held = {place_key(now) for _, now in followed}
     moved = {place_key(now) for place, now in followed if now != place}
-    changes = [("withdrawn" if has_withdrawn(place[0], place[3], people) else "released", place)
+    changes = [("withdrawn" if has_withdrawn(place, now, people) else "released", place)
                for place, now in followed if place_key(now) not in seated]
     changes += [("retimed", place) for place in planned if place_key(place) in moved]
     changes += [("added", place) for place in planned if place_key(place) not in held]
@@ -215,16 +217,16 @@ def check_lost_seats(session, teams, people, seats, followed):
                     f"{person['name']} could have kept the seat that {member['name']} has")
 
 
-def paid_days(planned, people, booked):
+def paid_days(planned, people, booked, followed):
     """Returns the entries that should be saved."""
-    entries = []
+    entries, now = [], dict(followed)
     for name, person in people.items():
         seats = [{"session": session, "when": when, "booth": booth}
                  for holder, booth, session, when in planned if holder == name]
         fees = {date_of(seat["when"]): person["day_fee"] for seat in seats}
         for entry in booked:
             if key(entry["interpreter"]) == key(name):
-                withdrawn = [has_withdrawn(name, seat["when"], people) for seat in entry["seats"]]
+                withdrawn = [has_withdrawn(place, now[place], people) for place in places([entry])]
                 if not (withdrawn and all(withdrawn)):
                     fees[entry["date"]] = entry["fee"]
         entries += [{"interpreter": name, "date": date, "fee": fees[date],
@@ -278,7 +280,7 @@ def check(conference, result, booked=None, saved=None):
         expect(next(blocks), "== Changes ==")
         check_changes(next(blocks), planned, people, followed)
 
-    days = paid_days(planned, people, booked or [])
+    days = paid_days(planned, people, booked or [], followed)
     if saved is not None:
         expect(saved, days)
     expect(next(blocks), "== Fees ==")
