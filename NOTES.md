@@ -1,11 +1,7 @@
 # Notes
 
 ## Open questions about the spec
-- **When a session moves, is it the booked time or the new one that says who has withdrawn?** We
-  assume the booked time, as before. So someone who is away only during the new time is released,
-  and is still owed the day. Someone who is away only during the booked time keeps the seat, but if
-  it's their only one then the day lapses, and they're paid `day_fee` in place of the booked fee.
-  The alternative is to go by the new time, or to say that a day with a kept seat never lapses.
+None.
 
 ## Rules that must always hold
 1. Every requested pair has a real path with at most one relay, or is reported as uncovered.
@@ -21,6 +17,7 @@
    session to a new time.
 10. Where no seat follows a session to a new time, the rule for following changes nothing in the
     plan, the report or the saved bookings.
+11. A day with a kept seat is paid at its booked fee.
 
 ## Other rules that a user would notice
 - A person understands only what's in `understands`. Working into a language doesn't add it.
@@ -66,8 +63,10 @@
 - A file of bookings is refused if it has an unknown or a missing field, gives a person's date or
   seat twice, or has a seat on another date than its entry's. Two booths of one session are two
   seats, of which at most one is kept.
-- Someone has withdrawn from a seat if they're no longer listed, or are away during any of its
-  booked time. Any other lost seat is released, even if they no longer work into its language.
+- Someone has withdrawn from a seat if they're no longer listed, or are away during some of its
+  booked time and, if it follows its session, during some of the new time too. The new time counts
+  even if the session no longer has the booth. Any other lost seat is released, even if they no
+  longer work into its language.
 - A booked day is owed at its booked fee, unless the person is no longer listed, or it has seats and
   they've withdrawn from all of them. So a day that's saved with no seats stays owed even if they're
   later away for all of it.

@@ -120,13 +120,14 @@ retimed  Tom          en     Witness hearing, 2027-03-08 09:45-13:15
 ```
 
 A lost seat shows its booked time. It's `withdrawn` if its person is no longer among the
-interpreters or is away during that time, and otherwise `released`. Changes don't affect the exit
-code.
+interpreters or is away during some of that time, and otherwise `released`. But where a seat follows
+its session, someone who's free for all of either time, the booked or the new, hasn't withdrawn.
+Changes don't affect the exit code.
 
 A booked day is owed at its booked fee, whatever `day_fee` now says, and even if the person ends up
 with no seat. Such a day counts in the fees, gets a line below them, and is saved again. It lapses
-only if they're no longer among the interpreters, or if it has seats and they're away during the
-booked time of every one. Any work on a lapsed day is paid at `day_fee`, even in a retimed seat.
+only if they're no longer among the interpreters, or if it has seats and they've withdrawn from
+every one. So a day with a kept seat never lapses. Any work on a lapsed day is paid at `day_fee`.
 
 ## How teams are chosen
 It aims, in order, for the fewest empty booths, the fewest uncovered pairs, the fewest booked seats
@@ -159,14 +160,16 @@ planning afresh.
 - When it judges that no choice of the available people could close a gap, it's right. That just
   those gaps say "too few who work into" or "no path" is only tested.
 - Each person is paid exactly once for each date that they work or are owed, and for no other. An
-  owed day is paid at its booked fee, and any other at their day fee. The table of fees lists just
-  those who are paid, and its total is the sum of their fees.
+  owed day is paid at its booked fee, and any other at their day fee. A day with a kept seat is
+  always paid at its booked fee. The table of fees lists just those who are paid, and its total is
+  the sum of their fees.
 - A booked seat follows the session that "Planning again" describes. It never leaves a session that
   still has its name and time, and never goes to one that shares no minute with its booked time.
   Nobody is `retimed` into a session that anyone is booked for as it stands. This says where the
   seat is, and not that its person keeps it.
 - The list of changes has every seat that's lost, retimed or added, and nothing else. A lost seat is
-  `withdrawn` just when its person has left or is away during its booked time.
+  `withdrawn` just when its person has left, or is away during both its booked time and the time
+  that it has now.
 - No plan is made from an input with two people of one name, or two sessions of one name and time.
   Nor is one made from bookings that give a person's date or seat twice, or put a seat under the
   wrong date.

@@ -81,28 +81,6 @@ pub fn Bookings.held_by(self, person: Interpreter) -> List<Booking> {
   @by_person.get(name_key(person.name)) else []
 }
 
-// The person's booked days that haven't lapsed.
-pub fn Bookings.owed_to(self, person: Interpreter) -> List<Booking> {
-  claim every entry in result { @entries.has(entry) and is_owed(entry, person) }
-  claim every entry in @entries {
-    if is_owed(entry, person) { result.has(entry) }
-  }
-
-  @held_by(person).filter(entry => not entry.has_lapsed(person))
-}
-
-pub fn Booking.has_lapsed(self, holder: Interpreter) -> Bool {
-  not @seats.is_empty() and @seats.all(seat => holder.is_away(seat.when))
-}
-
-// It's this person's day, and they haven't withdrawn from every one of its seats, if it has any.
-pub spec fn is_owed(entry: Booking, person: Interpreter) -> Bool {
-  name_key(entry.interpreter) == name_key(person.name)
-    and not (entry.seats.size > 0 and every seat in entry.seats {
-      any absence in person.away { absence.overlaps(seat.when) }
-    })
-}
-
 fn Booking.refusal(self, mistake: Str) -> InvalidInput {
   InvalidInput { message: "{@interpreter} on {@date}: {mistake}" }
 }

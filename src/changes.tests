@@ -37,7 +37,7 @@ test "a seat is kept only in the same booth, of the session that it follows" {
   expect changes_from([booking("Ana", 500, [other])]) == "released Ana, added Ana, added Blas"
 }
 
-test "it's the booked time that says whether someone has withdrawn" {
+test "someone who is free for all of the booked time hasn't withdrawn" {
   earlier = seat(session("09:00-12:59", "en", "es"), "es")
   expect changes_from([booking("Carmen", 500, [earlier])]).starts_with("released Carmen, ")
 }

@@ -63,8 +63,7 @@ pub type Draft {
   lost_seats: Int,
 }
 
-// The sessions are all on one day, and `held` has that day's bookings. Even one that has lapsed may
-// have a seat to keep, if its session has moved clear of the absence. Every booth starts empty.
+// The sessions are all on one day, and `held` has that day's bookings. Every booth starts empty.
 pub fn Draft.new(
   sessions: [Session],
   interpreters: [Interpreter],
@@ -118,7 +117,7 @@ pub fn Draft.new(
 
   people = List.filled_by(interpreters.size, id => {
     person = interpreters[id]
-    is_owed = held.get(id) is some(entry) and not entry.has_lapsed(person)
+    is_owed = held.get(id) is some(entry) and not timetable.has_lapsed(entry, person)
     Person {
       fee_cents: if is_owed { 0 } else { person.day_fee.units },
       understands: ids_of(person.understands, languages),

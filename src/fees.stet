@@ -1,9 +1,9 @@
 // What a plan costs, with the booked days that are still owed.
 import time
-import ./bookings { Booking, Bookings, Seat, is_owed }
+import ./bookings { Booking, Bookings, Seat }
 import ./conference { Interpreter, name_key }
 import ./plan { Plan, sits_in }
-import ./timetable { is_current_time }
+import ./timetable { Timetable, is_current_time, is_owed }
 
 pub data Fee { days: Size, cents: i128 }
 
@@ -11,76 +11,99 @@ pub spec fn works_on(date: time.Date, name: Str, plan: Plan) -> Bool {
   any staffed in plan.sessions { staffed.session.when.date == date and sits_in(staffed, name) }
 }
 
-pub spec fn is_owed_for(date: time.Date, person: Interpreter, booked: Bookings) -> Bool {
-  any entry in booked.entries { entry.date == date and is_owed(entry, person) }
+pub spec fn is_owed_for(date: time.Date, person: Interpreter, timetable: Timetable) -> Bool {
+  any entry in timetable.booked.entries { entry.date == date and is_owed(entry, person, timetable) }
 }
 
-pub spec fn is_paid(person: Interpreter, plan: Plan, booked: Bookings) -> Bool {
+pub spec fn is_paid(person: Interpreter, plan: Plan, timetable: Timetable) -> Bool {
   (any staffed in plan.sessions { sits_in(staffed, person.name) })
-    or any entry in booked.entries { is_owed(entry, person) }
+    or any entry in timetable.booked.entries { is_owed(entry, person, timetable) }
 }
 
 // It's this person's day, and they're seated at the time that one of its seats has now.
-spec fn has_kept_seat(entry: Booking, person: Interpreter, plan: Plan, booked: Bookings) -> Bool {
+spec fn has_kept_seat(
+  entry: Booking,
+  person: Interpreter,
+  plan: Plan,
+  timetable: Timetable,
+) -> Bool {
   name_key(entry.interpreter) == name_key(person.name) and any seat in entry.seats {
     any staffed in plan.sessions {
-      is_current_time(staffed.session.when, seat, plan.sessions.map(one => one.session), booked)
+      is_current_time(staffed.session.when, seat, timetable.sessions, timetable.booked)
         and any team in staffed.teams { team.members.has(person) }
     }
   }
 }
 
-pub fn fee_of(person: Interpreter, plan: Plan, booked: Bookings) -> Fee {
-  claim result.days == paid_days(person, plan, booked).size
-  claim result.cents == paid_days(person, plan, booked).sum(day => day.fee.units)
-  claim if booked.entries.is_empty() { result.cents == result.days * person.day_fee.units }
+proof fn a_kept_seat_is_owed(
+  entry: Booking,
+  person: Interpreter,
+  plan: Plan,
+  timetable: Timetable,
+) {
+  claim if has_kept_seat(entry, person, plan, timetable) { is_owed(entry, person, timetable) }
+}
+
+pub fn fee_of(person: Interpreter, plan: Plan, timetable: Timetable) -> Fee {
+  claim result.days == paid_days(person, plan, timetable).size
+  claim result.cents == paid_days(person, plan, timetable).sum(day => day.fee.units)
+  claim if timetable.booked.entries.is_empty() {
+    result.cents == result.days * person.day_fee.units
+  }
 
   // Nobody works for nothing, and nobody is paid for staying at home unless they're owed it.
-  claim (result.days > 0) == is_paid(person, plan, booked)
+  claim (result.days > 0) == is_paid(person, plan, timetable)
 
-  days = paid_days(person, plan, booked)
+  days = paid_days(person, plan, timetable)
   Fee { days: days.size, cents: days.sum(day => i128(day.fee.units)) }
 }
 
 // Every paid day, in the order of the interpreters and then by date.
 pub fn bookings_of(plan: Plan, interpreters: [Interpreter], booked: Bookings) -> List<Booking> {
-  interpreters.flat_map(person => paid_days(person, plan, booked))
+  timetable = Timetable.of(plan, booked)
+  interpreters.flat_map(person => paid_days(person, plan, timetable))
 }
 
-fn paid_days(person: Interpreter, plan: Plan, booked: Bookings) -> List<Booking> {
+fn paid_days(person: Interpreter, plan: Plan, timetable: Timetable) -> List<Booking> {
   // Each day that's worked or owed is paid exactly once, and no other day is.
   claim result.all_distinct(day => day.date)
   claim every date: time.Date {
     (any day in result { day.date == date })
-      == (works_on(date, person.name, plan) or is_owed_for(date, person, booked))
+      == (works_on(date, person.name, plan) or is_owed_for(date, person, timetable))
   }
 
   claim every day in result {
     day.interpreter == person.name
       and day.seats.is_empty() == not works_on(day.date, person.name, plan)
-      and (is_owed_for(day.date, person, booked) or day.fee == person.day_fee)
-      and every entry in booked.entries {
-        if entry.date == day.date and is_owed(entry, person) { day.fee == entry.fee }
+      and (is_owed_for(day.date, person, timetable) or day.fee == person.day_fee)
+      and every entry in timetable.booked.entries {
+        if entry.date == day.date and is_owed(entry, person, timetable) { day.fee == entry.fee }
       }
   }
 
   // A day with a kept seat is paid at its booked fee, whatever the rule for lapsing says.
   claim every day in result {
-    every entry in booked.entries {
-      if entry.date == day.date and has_kept_seat(entry, person, plan, booked) {
+    every entry in timetable.booked.entries {
+      if entry.date == day.date and has_kept_seat(entry, person, plan, timetable) {
         day.fee == entry.fee
       }
     }
   }
 
   seats = seats_of(person.name, plan)
-  owed = booked.owed_to(person)
+  owed = timetable.owed_to(person)
   prove every date: time.Date {
     (any seat in seats { seat.when.date == date }) == works_on(date, person.name, plan)
   }
 
   prove every date: time.Date {
-    (any entry in owed { entry.date == date }) == is_owed_for(date, person, booked)
+    (any entry in owed { entry.date == date }) == is_owed_for(date, person, timetable)
+  }
+
+  prove every entry in timetable.booked.entries {
+    if has_kept_seat(entry, person, plan, timetable) { is_owed(entry, person, timetable) }
+  } by {
+    a_kept_seat_is_owed(entry, person, plan, timetable)
   }
 
   prove every first in owed {

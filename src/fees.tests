@@ -10,8 +10,9 @@ test "a fee is paid once for each day worked" {
   didier = person("Didier", "en", "fr")
   conference = Conference { sessions: [morning, next_day, afternoon], interpreters: [ana, didier] }
   plan = staffing.staff(conference, 100, Bookings.empty())
-  expect fee_of(ana, plan, Bookings.empty()) == Fee { days: 2, cents: 1200_50 }
-  expect fee_of(didier, plan, Bookings.empty()) == Fee { days: 0, cents: 0 }
+  timetable = Timetable.of(plan, Bookings.empty())
+  expect fee_of(ana, plan, timetable) == Fee { days: 2, cents: 1200_50 }
+  expect fee_of(didier, plan, timetable) == Fee { days: 0, cents: 0 }
 }
 
 // Ana now charges 700, and was booked at 600 for some of the morning and the afternoon. The only
@@ -22,7 +23,8 @@ fn anas_fee(booked_times: Str, away_times: Str, has_evening: Bool) -> Fee {
   seats = booked_times.words().map(times => seat(session(times, "en", "es"), "es"))
   sessions = [session("19:00-21:00", "en", "es", 1)].filter(_ => has_evening)
   held = booked([booking(" ANA", 600, seats)])
-  fee_of(ana, staffing.staff(Conference { sessions, interpreters: [ana] }, 100, held), held)
+  plan = staffing.staff(Conference { sessions, interpreters: [ana] }, 100, held)
+  fee_of(ana, plan, Timetable.of(plan, held))
 }
 
 test anas_fee {
@@ -34,4 +36,13 @@ test anas_fee {
   "09:00-13:00 15:00-18:00", "09:00-13:00", false => Fee { days: 1, cents: 600_00 }
   "09:00-13:00 15:00-18:00", "12:00-16:00", false => Fee { days: 0, cents: 0 }
   "", "00:00-24:00", false                        => Fee { days: 1, cents: 600_00 }
+}
+
+// A seat that's booked for 17:00-20:00 follows to the evening.
+test anas_fee {
+  "17:00-20:00", "17:00-19:00", true             => Fee { days: 1, cents: 600_00 }
+  "17:00-20:00", "20:00-21:00", true             => Fee { days: 1, cents: 600_00 }
+  "17:00-20:00", "17:00-19:01", true             => Fee { days: 0, cents: 0 }
+  "17:00-20:00", "17:00-17:01 20:59-21:00", true => Fee { days: 0, cents: 0 }
+  "17:00-20:00", "17:00-19:00", false            => Fee { days: 0, cents: 0 }
 }

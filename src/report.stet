@@ -10,6 +10,7 @@ import ./plan { Plan, StaffedSession }
 import ./routes {
   Route, Team, count_able, count_able_by_relay, has_path, people_able, route, weaker_leg,
 }
+import ./timetable { Timetable }
 
 pub fn write(
   plan: Plan,
@@ -32,7 +33,8 @@ pub fn write(
   }
 
   sections.push(heading("Fees"))
-  sections.push(unicode.format_table(fee_rows(plan, interpreters, booked), [:left, :right, :right]))
+  rows = fee_rows(plan, interpreters, Timetable.of(plan, booked))
+  sections.push(unicode.format_table(rows, [:left, :right, :right]))
   owed = days_without_seats(plan, interpreters, booked)
   if not owed.is_empty() { sections.push(owed) }
   sections.push(summary(plan))
@@ -191,11 +193,11 @@ fn change_rows(found: [Change]) -> List<List<Text>> {
   rows
 }
 
-fn fee_rows(plan: Plan, interpreters: [Interpreter], booked: Bookings) -> List<List<Text>> {
-  claim result.size == 2 + interpreters.count(person => is_paid(person, plan, booked))
+fn fee_rows(plan: Plan, interpreters: [Interpreter], timetable: Timetable) -> List<List<Text>> {
+  claim result.size == 2 + interpreters.count(person => is_paid(person, plan, timetable))
   claim every person in interpreters {
-    if is_paid(person, plan, booked) {
-      fee = fees.fee_of(person, plan, booked)
+    if is_paid(person, plan, timetable) {
+      fee = fees.fee_of(person, plan, timetable)
       any row in result {
         row.size == 3
           and row[0] == person.name
@@ -206,13 +208,13 @@ fn fee_rows(plan: Plan, interpreters: [Interpreter], booked: Bookings) -> List<L
   }
 
   claim any total: i128 {
-    total == interpreters.sum(person => fees.fee_of(person, plan, booked).cents)
+    total == interpreters.sum(person => fees.fee_of(person, plan, timetable).cents)
       and result[result.size - 1][2] == euros(total)
   }
 
   var rows: List<List<Text>> = [["Interpreter", "Days", "EUR"]], total_cents = i128(0)
   for person in interpreters {
-    fee = fees.fee_of(person, plan, booked)
+    fee = fees.fee_of(person, plan, timetable)
     if fee.days > 0 { rows.push([person.name, "{fee.days}", euros(fee.cents)]) }
     total_cents += fee.cents
   }

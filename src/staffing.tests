@@ -118,7 +118,7 @@ test "a booked person isn't replaced to save money or relay once their session h
   expect chosen([session("13:00-17:00", "pl", "es en", 1)], people, 5000, held) == "Ana | Zofia"
 }
 
-test "a seat is kept if its session has moved clear of an absence, though the day has lapsed" {
+test "a seat is kept if its session has moved clear of an absence" {
   var people = spanish_speakers()
   people[0].away = [period("2027-03-08 09:00-09:30")]
   held = [booking("Ana", 500, [seat(session("09:00-13:00", "en", "es"), "es")])]

@@ -1,7 +1,8 @@
-// Where a booked seat is now, since its session may have moved.
-import ./bookings { Bookings, Seat }
-import ./conference { Session, name_key }
+// Where a booked seat is now, since its session may have moved, and whether its day is still owed.
+import ./bookings { Booking, Bookings, Seat }
+import ./conference { Interpreter, Session, name_key }
 import ./period { Period }
+import ./plan { Plan }
 
 // The lists hold what's too slow to work out again for every seat.
 pub type Timetable {
@@ -24,6 +25,10 @@ pub fn Timetable.new(take sessions: List<Session>, take booked: Bookings) -> Tim
   name_keys = sessions.map(session => name_key(session.name))
   has_team = sessions.map(session => taken.has((name_key(session.name), session.when)))
   Timetable { sessions, booked, name_keys, has_team }
+}
+
+pub fn Timetable.of(plan: Plan, booked: Bookings) -> Timetable {
+  Timetable(plan.sessions.map(staffed => staffed.session), booked)
 }
 
 spec fn has_name_of(seat: Seat, session: Session) -> Bool {
@@ -111,4 +116,49 @@ pub fn Timetable.follow(self, seat: Seat) -> Seat {
   }
 
   Seat { ..seat, when }
+}
+
+// They're away during some of the seat's booked time, and during some of the time that it has now.
+pub spec fn misses_both_times(person: Interpreter, seat: Seat, timetable: Timetable) -> Bool {
+  opaque
+  (any absence in person.away { absence.overlaps(seat.when) }) and every when: Period {
+    if is_current_time(when, seat, timetable.sessions, timetable.booked) {
+      any absence in person.away { absence.overlaps(when) }
+    }
+  }
+}
+
+pub fn Timetable.has_withdrawn(self, holder: Interpreter, seat: Seat) -> Bool {
+  claim result == misses_both_times(holder, seat, self)
+
+  now = @follow(seat)
+  prove is_current_time(now.when, seat, @sessions, @booked)
+  prove if misses_both_times(holder, seat, self) {
+    any absence in holder.away { absence.overlaps(now.when) }
+  } by {
+    unfold misses_both_times(holder, seat, self)
+  }
+
+  holder.is_away(seat.when) and holder.is_away(now.when)
+}
+
+// It's this person's day, and they haven't withdrawn from every one of its seats, if it has any.
+pub spec fn is_owed(entry: Booking, person: Interpreter, timetable: Timetable) -> Bool {
+  name_key(entry.interpreter) == name_key(person.name)
+    and not (entry.seats.size > 0
+      and every seat in entry.seats { misses_both_times(person, seat, timetable) })
+}
+
+pub fn Timetable.has_lapsed(self, entry: Booking, holder: Interpreter) -> Bool {
+  not entry.seats.is_empty() and entry.seats.all(seat => @has_withdrawn(holder, seat))
+}
+
+// The person's booked days that haven't lapsed.
+pub fn Timetable.owed_to(self, person: Interpreter) -> List<Booking> {
+  claim every entry in result { @booked.entries.has(entry) and is_owed(entry, person, self) }
+  claim every entry in @booked.entries {
+    if is_owed(entry, person, self) { result.has(entry) }
+  }
+
+  @booked.held_by(person).filter(entry => not @has_lapsed(entry, person))
 }
