@@ -88,12 +88,15 @@ stays whole. There's an entry for each person and paid day, and you can also wri
   "seats": [{"session": "Witness hearing", "when": "2027-03-08 09:30-13:00", "booth": "en"}]}]}
 ```
 
-Take care over two things:
+Take care over three things:
 - **`--save` replaces whatever it names,** without asking. That may be the conference's own file, or
   bookings that you didn't read with `--booked`, whose owed days are then forgotten.
 - **A booked name that matches nobody counts as someone who has left,** even if it's only
   misspelled. Their seats are withdrawn and their days lapse. If an entry has no seats, nothing in
   the report mentions it.
+- **Taking someone off the list drops their fees even for days that they've already worked,** and
+  gives those seats to someone else. Leave them on it, and mark them `away` for the times that they
+  can't make.
 
 With `--booked`, the report lists its changes before the fees, or says `No changes.` If Tom has left
 the first example, it has:
