@@ -1,4 +1,4 @@
-import ./bookings { Booking }
+import ./bookings { Booking, Seat }
 import ./conference { Interpreter, Session }
 import ./fixtures { booked, booking, period, person, seat, session }
 import ./model
@@ -147,6 +147,63 @@ test "when sessions are merged, the person with two of their seats comes before 
   held = [booking("Ana", 500, [seats[0]]), booking("Carmen", 500, [seats[1], seats[2]])]
   merged = session("09:00-12:00", "en", "es", 1)
   expect chosen([merged], spanish_speakers(), held: held) == "Carmen"
+}
+
+// Everyone is booked at their day fee. `teams` has the names in each booth, as `chosen` gives them.
+fn bookings_for(sessions: [Session], people: [Interpreter], teams: Str) -> List<Booking> {
+  seats = sessions.flat_map(one => one.booths.map(booth => Seat.of(one, booth.language)))
+  var held = List<Booking>()
+  for at, names in teams.split('|').list() {
+    for name in names.words() {
+      one = people.first_where(other => other.name == name) else panic("nobody has that name")
+      held.push(booking(name, one.day_fee, [seats[at]]))
+    }
+  }
+
+  held
+}
+
+test "with few people to spare, no more seats are released than have to be" {
+  rooms = [
+    Session { ..session("15:00-18:00", "pl es it", "es fr de"), name: "A" },
+    Session { ..session("15:00-18:00", "pl fr en", "es en fr de"), name: "B" },
+    Session { ..session("15:00-18:00", "fr it pl", "es en de"), name: "C" },
+  ]
+  people = [
+    person("Ana", "en", "fr", 700),
+    person("Bea", "de", "es", 750),
+    person("Carl", "fr es", "de fr", 450),
+    person("Eva", "it", "de en", 550),
+    person("Finn", "fr", "en", 650),
+    person("Gil", "it fr", "de fr", 450),
+    person("Hans", "en", "de", 650),
+    person("Iria", "it", "es de", 500),
+    person("Jan", "pl", "de fr", 600),
+    person("Kai", "de", "es en", 550),
+    person("Lena", "en", "de", 550),
+    person("Max", "es", "de fr", 700),
+    person("Olga", "de pl", "es", 600),
+    person("Paul", "pl", "fr", 850),
+    person("Quinn", "it", "en", 950),
+    person("Rose", "de", "en", 550),
+    person("Sara", "en de", "es", 450),
+    person("Teo", "de", "es", 850),
+    person("Ula", "de pl", "fr", 900),
+    person("Vera", "pl es", "en", 550),
+    person("Will", "it fr", "en", 900),
+  ]
+  gone = [person("Dora", "it", "fr", 950), person("Nuria", "fr", "es", 450)]
+  held = bookings_for(
+    rooms,
+    people[..] + gone,
+    "Bea Nuria | Dora Ula | Carl Eva | Kai Sara | Finn Rose | Ana Paul | Jan Lena"
+      + " | Iria Olga | Vera Will | Gil Max",
+  )
+
+  // This releases five seats, and costs 12750.
+  expect chosen(rooms, people, held: held)
+    == "Bea Olga | Max Ula | Carl Eva | Kai Sara | Finn Vera | Ana Paul | Hans Lena"
+      + " | Iria Teo | Rose Will | Gil Jan"
 }
 
 fn some_relay_cost(seed: Int) -> Price {
