@@ -9,7 +9,7 @@ import re
 import subprocess
 from collections import Counter
 from decimal import Decimal
-from itertools import combinations, product
+from itertools import combinations
 
 
 def run(conference, *options):
@@ -199,22 +199,69 @@ def count_uncovered(session, teams):
                for source in session["spoken"] for target in teams)
 
 
-def check_lost_seats(session, teams, people, seats, followed):
-    """A booked person who is free mustn't give way to an unbooked one, unless that closes a gap."""
-    busy = {name for name, when in seats if overlap(when, session["when"])}
-    held = {place_key(now) for _, now in followed}
-    for language, team in teams.items():
-        def is_booked(person):
-            return place_key((person["name"], language, session["name"], session["when"])) in held
+def count_gaps(staffed):
+    """Returns the empty booths and the uncovered pairs, or None if anyone can't work their seat."""
+    if all(is_available(person, target, session) and works_from(person, target, session, teams)
+           for session, teams in staffed for target in teams for person in teams[target]):
+        return (sum(not team for _, teams in staffed for team in teams.values()),
+                sum(count_uncovered(session, teams) for session, teams in staffed))
+    return None
 
-        free = [person for name, person in people.items() if name not in busy
-                and is_booked(person) and is_available(person, language, session)]
-        for person, member in product(free, [member for member in team if not is_booked(member)]):
-            other = {**teams, language: [person if one is member else one for one in team]}
-            if all(works_from(one, target, session, other)
-                   for target in other for one in other[target]):
-                assert count_uncovered(session, other) > count_uncovered(session, teams), (
-                    f"{person['name']} could have kept the seat that {member['name']} has")
+
+def ways_back(name, booth, seated, staffed):
+    """Yields the seats to give up and the seats to take, for each way to get `name` into `booth`.
+
+    A booth is a session's position and a language. `seated` has the booths of each name.
+    """
+    def overlaps(one, other):
+        return overlap(staffed[one[0]][0]["when"], staffed[other[0]][0]["when"])
+
+    at, language = booth
+    session, teams = staffed[at]
+    clashes = {one for one in seated[name] if overlaps(one, booth)}
+    if not teams[language] and {"language": language, "people": 1} in session["booths"]:
+        if all(len(staffed[one][1][into]) == 1 for one, into in clashes):
+            yield {(name, one) for one in clashes}, {(name, booth)}
+
+    # They take someone's place, and the two may also trade any of their other seats.
+    for other in (member["name"] for member in teams[language]):
+        rest = [(name, one) for one in seated[name] - clashes]
+        rest += [(other, one) for one in seated[other] - {booth}]
+        for extra in (some for size in range(len(rest) + 1) for some in combinations(rest, size)):
+            given = {(other, booth), *((name, one) for one in clashes), *extra}
+            taken = {(other if who == name else name, one) for who, one in given}
+            after = [(who, one) for who in (name, other) for one in seated[who]
+                     if (who, one) not in given] + list(taken)
+            if not any(first[0] == second[0] and overlaps(first[1], second[1])
+                       for first, second in combinations(after, 2)):
+                yield given, taken
+
+
+def check_lost_seats(staffed, people, followed):
+    """No seat may be lost that putting one person back, or swapping two, would win back with no
+    more gaps and no other seat lost."""
+    keys = {place_key(now) for _, now in followed}
+    held = {(name, (at, language))
+            for at, (session, teams) in enumerate(staffed) for language in teams for name in people
+            if place_key((name, language, session["name"], session["when"])) in keys}
+    seated = {name: {(at, language) for at, (_, teams) in enumerate(staffed)
+                     for language in teams if people[name] in teams[language]} for name in people}
+    for name, booth in sorted(held):
+        session, teams = staffed[booth[0]]
+        team = {(member["name"], booth) for member in teams[booth[1]]}
+        if booth in seated[name] or (team and team <= held):
+            continue
+        for given, taken in ways_back(name, booth, seated, staffed):
+            if (given - taken) & held:
+                continue
+            changed = {at: dict(staffed[at][1]) for _, (at, _) in given | taken}
+            for who, (at, language) in given:
+                changed[at][language] = [one for one in changed[at][language] if one["name"] != who]
+            for who, (at, language) in taken:
+                changed[at][language] = changed[at][language] + [people[who]]
+            gaps = count_gaps([(staffed[at][0], changed[at]) for at in changed])
+            assert gaps is None or gaps > count_gaps([staffed[at] for at in changed]), (
+                f"{name} could have kept a seat, by changing {given} to {taken}")
 
 
 def paid_days(planned, people, booked, followed):
@@ -269,7 +316,8 @@ def check(conference, result, booked=None, saved=None):
     followed = [(place, follow(place, conference["sessions"], taken)) for place in held]
     for session, teams in staffed:
         check_empty_booths(session, teams, people, seats)
-        check_lost_seats(session, teams, people, seats, followed)
+    if followed:
+        check_lost_seats(staffed, people, followed)
 
     for (name, when), (other_name, other_when) in combinations(seats, 2):
         assert name != other_name or not overlap(when, other_when), f"{name} is booked twice"
