@@ -18,6 +18,8 @@ None.
 10. Where no seat follows a session to a new time, the rule for following changes nothing in the
     plan, the report or the saved bookings.
 11. A day with a kept seat is paid at its booked fee.
+12. No seat is lost that putting one person back, or swapping two, would win back with no more gaps
+    and no other seat lost. As in the aims, an empty booth outweighs any number of uncovered pairs.
 
 ## Other rules that a user would notice
 - A person understands only what's in `understands`. Working into a language doesn't add it.

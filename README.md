@@ -144,7 +144,8 @@ amount for the least relay.
 
 The search is a heuristic, so there may be a cheaper plan, or one with fewer gaps or lost seats,
 that it doesn't find. But if a gap's reason says "too few who work into" a language, or "no path",
-then no choice of the available people could close it.
+then no choice of the available people could close it. And no seat is lost that putting one person
+back, or swapping two, would win back with no more gaps and no other seat lost.
 
 On four cores, a day of 12 sessions in three rooms with 120 people to choose from takes about 2
 seconds, and one of 40 sessions in ten rooms with 600 people takes about a minute. A day that
@@ -206,6 +207,8 @@ program would stop if they failed it. It's proved that in any plan that passes, 
   large conference with a known best cost, it has to come within 3%.
 - That a booked person is never replaced to save money or relay. Those small conferences test it,
   but REVIEWS.md has a larger one where it fails, so look over any `released` rows.
+- That no lost seat could be won back by putting one person back or swapping two. The scripts try
+  every such move after each replan, and test/few_spares.py draws 400 days with few people to spare.
 - That planning again from a saved plan, with the same input, changes no seat and no fee unless it
   closes a gap. test/replanned.py changes 120 drawn conferences twice each, and then does so again
   with changes of time. At each turn it also checks the whole report and the saved file.

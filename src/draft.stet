@@ -20,6 +20,8 @@ pub data Score {
 
 pub Score is Ordered
 
+pub fn Score.without_prices(self) -> Score { Score { ..self, cents: 0, relays: 0 } }
+
 fn Score.add(edit self, other: Score) {
   @empty_booths += other.empty_booths
   @uncovered_pairs += other.uncovered_pairs
@@ -60,6 +62,7 @@ pub type Draft {
   rooms: List<Room>,
   relay_cents: i128,
   fees_cents: i128 = 0,
+  has_prices: Bool = true,
   lost_seats: Int,
 }
 
@@ -128,6 +131,12 @@ pub fn Draft.new(
   Draft { booths, people, rooms, relay_cents: relay_cost.units, lost_seats }
 }
 
+// The same day, where fees and relay count for nothing. Nobody may be seated yet.
+pub fn Draft.without_prices(self) -> Draft {
+  people = @people.map(person => Person { ..person, fee_cents: 0 })
+  Draft { ..self, people, has_prices: false }
+}
+
 // Leaves out the languages that play no part in the day.
 fn ids_of(wanted: [Language], languages: [Language]) -> List<LanguageId> {
   wanted.filter_map(language => languages.find(language))
@@ -135,7 +144,11 @@ fn ids_of(wanted: [Language], languages: [Language]) -> List<LanguageId> {
 
 // A booth that the person is in, and that keeps them out of this one. It may be this one.
 pub fn Draft.clash(self, person: PersonId, booth: BoothId) -> BoothId? {
-  @people[person].booths.first_where(other => @booths[other].when.overlaps(@booths[booth].when))
+  @people[person].booths.first_where(other => @overlap(other, booth))
+}
+
+pub fn Draft.overlap(self, one: BoothId, other: BoothId) -> Bool {
+  @booths[one].when.overlaps(@booths[other].when)
 }
 
 // The booths of the same session, including this one.
@@ -228,7 +241,9 @@ fn Draft.score_paths(self, room: Room) -> Score {
   Score { ..@score_relays(relayed_pairs), uncovered_pairs }
 }
 
-fn Draft.score_relays(self, relays: Int) -> Score { Score { cents: @relay_cents * relays, relays } }
+fn Draft.score_relays(self, relays: Int) -> Score {
+  if @has_prices { Score { cents: @relay_cents * relays, relays } } else { Score {} }
+}
 
 // Whether the person could follow anything in that booth, from the floor or by relay.
 pub fn Draft.has_work(self, person: PersonId, booth: BoothId) -> Bool {
@@ -259,3 +274,13 @@ fn DraftBooth.understands(self, language: LanguageId) -> Bool { @understood_by[l
 fn DraftBooth.seats_kept_by(self, person: PersonId) -> Int { @booked.count(id => id == person) }
 
 pub fn DraftBooth.vacancies(self) -> Int { @people - @team.size }
+
+// Those who are booked here, but aren't in the team.
+pub fn DraftBooth.displaced(self) -> List<PersonId> { @booked.filter(id => not @team.has(id)) }
+
+// Those who are in the team, but aren't booked here.
+pub fn DraftBooth.newcomers(self) -> List<PersonId> { @team.filter(id => not @booked.has(id)) }
+
+pub fn DraftBooth.is_as_booked(self) -> Bool {
+  @vacancies() == 0 and @displaced().is_empty() and @newcomers().is_empty()
+}

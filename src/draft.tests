@@ -56,6 +56,13 @@ test "nobody scores better than the ideal person, and asking changes nothing" {
   expect draft.score() == before
 }
 
+test "without prices, fees and relay count for nothing" {
+  var draft = empty_day().without_prices()
+  draft.seat(ana, 0)
+  draft.seat(blaise, 1)
+  expect draft.score() == Score { empty_booths: 2, uncovered_pairs: 2 }
+}
+
 test "a booked seat is lost until its holder sits in it, and an owed day costs nothing more" {
   morning = session("09:00-13:00", "en", "es fr", 1)
   owed = Map.of_pairs([(PersonId(ana), booking("Ana", 900, [seat(morning, "fr")]))])

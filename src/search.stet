@@ -2,6 +2,8 @@
 // and repairs the damage. It's kept if the score is no worse than it is now, or than it was some
 // steps ago, which lets the search back out of a dead end. Scores are only ever compared, so gaps
 // and euros need no common scale.
+part regain
+
 import parallel
 import random { Rng }
 import ./draft { BoothId, Draft, PersonId, Score }
@@ -36,20 +38,41 @@ type Search {
 // Returns a team for each booth, which is full or empty. The seeds are fixed, so the same input
 // always gives the same teams.
 pub fn choose_teams(draft: Draft) -> List<List<PersonId>> {
-  outcomes = parallel.filled_by(runs, seed => run(draft, seed))
-  best = outcomes.min_by(outcome => outcome.score) else panic("there's at least one run")
+  var best = best_run(draft, [], (edit search) => {
+    search.seat_booked_people()
+    search.climb(search.fillable)
+  })
+
+  // This only ends on teams from which no seat could be won back, whatever it would have cost.
+  while best.score.lost_seats > 0 {
+    regained = best_run(draft.without_prices(), best.teams, (edit search) => search.regain_seats())
+    if regained.score >= best.score.without_prices() { break }
+    best = best_run(draft, regained.teams, (edit search) => {
+      // A booth that's just as it was booked has nothing to save.
+      search.climb(search.fillable.filter(booth => not search.draft.booths[booth].is_as_booked()))
+    })
+  }
+
   best.teams
 }
 
-fn run(take draft: Draft, seed: Int) -> Outcome {
+// Each run has its own seed, and starts with `teams` seated in the empty draft.
+fn best_run(draft: Draft, teams: [List<PersonId>], run: fn(edit Search) -> Outcome) -> Outcome {
   var fillable = List<BoothId>()
   for id, booth in draft.booths {
     if booth.candidates.size >= booth.people { fillable.push(id) }
   }
 
-  var search = Search { draft, rng: random.new(seed), fillable }
-  search.seat_booked_people()
-  search.climb()
+  outcomes = parallel.filled_by(runs, seed => {
+    var search = Search { draft, rng: random.new(seed), fillable }
+    for booth, team in teams {
+      for person in team { search.draft.seat(person, booth) }
+    }
+
+    run(edit search)
+  })
+
+  outcomes.min_by(outcome => outcome.score) else panic("there's at least one run")
 }
 
 // The search starts from the bookings, so it ends with them unless it finds something better.
@@ -65,12 +88,13 @@ fn Search.seat_booked_people(edit self) {
   if not @changes.is_empty() { @repair() }
 }
 
-fn Search.climb(edit self) -> Outcome {
+// Each step begins at one of `starts`, and may spread from there.
+fn Search.climb(edit self, starts: [BoothId]) -> Outcome {
   var best = @outcome(), current = best.score, history = List.filled(history_size, current)
   var step = 0, last_gain = 0
-  while step - last_gain < patience_per_booth * @fillable.size {
+  while step - last_gain < patience_per_booth * starts.size {
     @changes.clear()
-    @disturb()
+    @disturb(@pick(starts))
     @repair()
 
     score = @draft.score()
@@ -93,8 +117,8 @@ fn Search.outcome(edit self) -> Outcome {
 }
 
 // Makes one or more random changes, each near the one before it.
-fn Search.disturb(edit self) {
-  var booth = @pick(@fillable)
+fn Search.disturb(edit self, start: BoothId) {
+  var booth = start
   loop {
     match @rng.below(8) {
       0 => @empty(booth)
@@ -114,7 +138,7 @@ fn Search.disturb(edit self) {
 
 // Seats any candidate, however busy or expensive. Returns a booth that they had to leave.
 fn Search.force_someone_into(edit self, booth: BoothId) -> BoothId? {
-  displaced = @draft.booths[booth].booked.filter(id => not @draft.booths[booth].team.has(id))
+  displaced = @draft.booths[booth].displaced()
   is_return = not displaced.is_empty() and @rng.chance(0.5)
   person = if is_return { @pick(displaced) } else { @pick(@draft.booths[booth].candidates) }
   var robbed: BoothId? = none
