@@ -206,6 +206,32 @@ test "with few people to spare, no more seats are released than have to be" {
       + " | Iria Teo | Rose Will | Gil Jan"
 }
 
+test "someone who works by relay isn't replaced, though their relay is dear and hard to find" {
+  var people: List<Interpreter> = [
+    person("Inés", "pl", "es", 600),
+    person("Lucía", "pl", "es", 600),
+    person("Mateo", "en", "es", 400),
+    person("Emily", "es fr de", "en", 500),
+    person("Tom", "es fr de", "en", 500),
+    person("Pablo", "pl", "es", 650),
+  ]
+  for into in ["fr", "de"] {
+    people += List.filled_by(3, at => person("{into}{at}", "es pl", into, 600))
+  }
+
+  people += List.filled_by(each(200, 2000), at => person("E{at}", "es", "en", 550))
+  people.push(person("Marta", "es pl", "en", 1400))
+  held = bookings_for(
+    [session("09:30-13:00", "es pl", "fr en de es", 3)],
+    people + [person("Zofia", "es pl", "en", 600)],
+    "fr0 fr1 fr2 | Zofia Emily Tom | de0 de1 de2 | Inés Lucía Mateo",
+  )
+
+  // This keeps all eleven, and costs 7600.
+  expect chosen([session("09:45-13:15", "es pl", "fr en de es", 3)], people, held: held)
+    == "fr0 fr1 fr2 | Emily Tom Marta | de0 de1 de2 | Inés Lucía Mateo"
+}
+
 fn some_relay_cost(seed: Int) -> Price {
   Price.units([0, 100_00, 150_00, 5000_00][seed.floor_mod(4)])
 }
