@@ -13,8 +13,8 @@ None.
    again.
 7. Every booked seat is kept or listed as lost, and no booking overrides rules 1 to 5.
 8. Planning again from a saved complete plan, with the same input, changes no seat and no fee.
-9. A booked person is never replaced to save money or relay, even if their seat has followed its
-   session to a new time.
+9. A booked person is never replaced to save money or relay, however long the list of interpreters,
+   and even if their seat has followed its session to a new time.
 10. Where no seat follows a session to a new time, the rule for following changes nothing in the
     plan, the report or the saved bookings.
 11. A day with a kept seat is paid at its booked fee.

@@ -144,8 +144,13 @@ amount for the least relay.
 
 The search is a heuristic, so there may be a cheaper plan, or one with fewer gaps or lost seats,
 that it doesn't find. But if a gap's reason says "too few who work into" a language, or "no path",
-then no choice of the available people could close it. And no seat is lost that putting one person
-back, or swapping two, would win back with no more gaps and no other seat lost.
+then no choice of the available people could close it.
+
+Whenever a plan loses a seat, a second search tries to win it back, with fees and relay counting for
+nothing. That looks for a rare skill as hard as a common one, however many people are listed. It
+leaves no lost seat that putting one person back, or swapping two, would win back with no more gaps
+and no other seat lost. With very few people to spare, it can still miss a better plan that differs
+in many seats at once.
 
 On four cores, a day of 12 sessions in three rooms with 120 people to choose from takes about 2
 seconds, and one of 40 sessions in ten rooms with 600 people takes about a minute. A day that
@@ -205,8 +210,9 @@ program would stop if they failed it. It's proved that in any plan that passes, 
   relay low. On random small conferences, the search has to equal a planner that tries every
   possibility. They have up to three dates, and some have bookings or sessions that have moved. On a
   large conference with a known best cost, it has to come within 3%.
-- That a booked person is never replaced to save money or relay. Those small conferences test it,
-  but REVIEWS.md has a larger one where it fails, so look over any `released` rows.
+- That a booked person is never replaced to save money or relay. Besides those small conferences,
+  test/long_lists.py draws 60 days on which the people who would let everyone stay are dear, and
+  hidden among hundreds or thousands of cheap ones.
 - That no lost seat could be won back by putting one person back or swapping two. The scripts try
   every such move after each replan, and test/few_spares.py draws 400 days with few people to spare.
 - That planning again from a saved plan, with the same input, changes no seat and no fee unless it

@@ -35,6 +35,8 @@ pub type DraftBooth {
   pub readonly candidates: List<PersonId>,  // They list the language, and aren't away.
   pub readonly booked: List<PersonId>,      // The candidates, once for each seat booked here.
   pub readonly team: List<PersonId> = [],
+  // The candidates in groups that are alike. Only a draft without prices has them.
+  pub readonly kinds: List<List<PersonId>> = [],
   when: Period,
   room: Size,
   language: LanguageId,
@@ -62,7 +64,7 @@ pub type Draft {
   rooms: List<Room>,
   relay_cents: i128,
   fees_cents: i128 = 0,
-  has_prices: Bool = true,
+  pub readonly has_prices: Bool = true,
   lost_seats: Int,
 }
 
@@ -134,7 +136,15 @@ pub fn Draft.new(
 // The same day, where fees and relay count for nothing. Nobody may be seated yet.
 pub fn Draft.without_prices(self) -> Draft {
   people = @people.map(person => Person { ..person, fee_cents: 0 })
-  Draft { ..self, people, has_prices: false }
+  booths = @booths.map(booth => DraftBooth { ..booth, kinds: @group_candidates(booth) })
+  Draft { ..self, booths, people, has_prices: false }
+}
+
+// Groups a booth's candidates by which of the session's languages they understand.
+fn Draft.group_candidates(self, booth: DraftBooth) -> List<List<PersonId>> {
+  room = @rooms[booth.room]
+  heard = room.spoken + @booths[room.first_booth..room.end_booth].map(other => other.language)
+  booth.candidates.group_by(id => heard.filter(one => @people[id].understands.has(one))).values()
 }
 
 // Leaves out the languages that play no part in the day.
@@ -187,10 +197,15 @@ pub fn Draft.score(edit self) -> Score {
 }
 
 // Ranks the people who could join a booth, by that session's score with them, any new fee and any
-// booking that it would keep.
+// booking that it would keep. Without prices, the booked seats that they'd leave stranded count
+// too.
 pub fn Draft.score_with(edit self, person: PersonId, booth: BoothId) -> Score {
   for language in @people[person].understands { @booths[booth].understood_by[language] += 1 }
   var score = @score_paths(@rooms[@booths[booth].room])
+  if not @has_prices {
+    score.lost_seats += @count_stranded(@rooms[@booths[booth].room])
+  }
+
   for language in @people[person].understands { @booths[booth].understood_by[language] -= 1 }
 
   if @needs_relay(person, booth) { score.add(@score_relays(1)) }
@@ -256,6 +271,18 @@ pub fn Draft.has_work(self, person: PersonId, booth: BoothId) -> Bool {
   })
 }
 
+// The booked seats that will be lost, unless someone is hired who gives their holders a relay.
+fn Draft.count_stranded(self, room: Room) -> Int {
+  var seats = 0
+  for booth in room.first_booth..room.end_booth {
+    for person in @booths[booth].team {
+      if not @has_work(person, booth) { seats += @booths[booth].seats_kept_by(person) }
+    }
+  }
+
+  seats
+}
+
 pub fn Draft.booth_with_idle_person(self) -> BoothId? {
   for id, booth in @booths {
     if booth.team.any(person => not @has_work(person, id)) { return id }
@@ -283,4 +310,11 @@ pub fn DraftBooth.newcomers(self) -> List<PersonId> { @team.filter(id => not @bo
 
 pub fn DraftBooth.is_as_booked(self) -> Bool {
   @vacancies() == 0 and @displaced().is_empty() and @newcomers().is_empty()
+}
+
+// Whether someone who is displaced would keep more seats here than a member, or than a vacancy.
+pub fn DraftBooth.could_keep_more(self) -> Bool {
+  @displaced().any(person => {
+    @vacancies() > 0 or @team.any(member => @seats_kept_by(member) < @seats_kept_by(person))
+  })
 }

@@ -75,3 +75,25 @@ test "a booked seat is lost until its holder sits in it, and an owed day costs n
   draft.seat(ana, 1)
   expect draft.score() == Score { empty_booths: 1, uncovered_pairs: 1 }
 }
+
+test "without prices, a hire who gives a booked person a relay comes before one who doesn't" {
+  hearing = session("09:00-13:00", "pl", "es en")
+  people = [
+    person("Ana", "en", "es"),
+    person("Inés", "pl", "es"),
+    person("Emily", "es", "en"),
+    person("Tom", "es ja", "en"),
+    person("Marta", "pl", "en"),
+  ]
+  entry = booking("Ana", 500, [seat(hearing, "es")])
+  timetable = Timetable([hearing], booked([entry]))
+  var draft = Draft([hearing], people, 100, Map.of_pairs([(PersonId(ana), entry)]), timetable)
+    .without_prices()
+  draft.seat(ana, 0)
+  draft.seat(1, 0)
+  expect draft.score_with(2, 1) == Score { lost_seats: 1 }
+  expect draft.score_with(4, 1) == Score {}
+
+  // Japanese plays no part in the session, so Tom is like Emily.
+  expect draft.booths[1].kinds.map(kind => kind.size) == [2, 1]
+}

@@ -2,9 +2,26 @@
 // lost seats count.
 part of search
 
+// After the simple moves, it takes random steps that start where a seat might be won, and keeps
+// each one that's no worse. So the newcomers drift, however dear, until they suit a booked person.
 fn Search.regain_seats(edit self) -> Outcome {
   @undo_simple_losses()
+  var current = @draft.score(), booths = @booths_to_improve(), steps_since_gain = 0
+  while steps_since_gain < patience_per_booth * booths.size {
+    @changes.clear()
+    @disturb(@pick(booths))
+    @repair()
+
+    score = @draft.score()
+    steps_since_gain = if score < current { 0 } else { steps_since_gain + 1 }
+    if score <= current { (current, booths) = (score, @booths_to_improve()) } else { @undo() }
+  }
+
   @outcome()
+}
+
+fn Search.booths_to_improve(self) -> List<BoothId> {
+  @fillable.filter(booth => @draft.booths[booth].could_keep_more())
 }
 
 // Leaves no lost seat that putting one person back, or swapping two, would win back with no more
@@ -35,6 +52,17 @@ fn Search.win_back(edit self, person: PersonId, booth: BoothId) -> Bool {
     @unseat(other, booth)
     @move(person, booth)
     if @keep_if_better(before) { return true }
+
+    // They may need a relay, or leave a pair uncovered, unless another newcomer is replaced too.
+    // The repair looks for that replacement among everyone who's free.
+    for beside in @draft.booths_beside(booth) {
+      for third in @draft.booths[beside].newcomers().filter(id => id != other) {
+        @unseat(third, beside)
+        @unseat(other, booth)
+        @move(person, booth)
+        if @keep_if_better(before) { return true }
+      }
+    }
 
     // Any swap of their seats is made up of these. It can only be better if one of them is.
     for start in @draft.people[person].booths + @draft.people[other].booths {

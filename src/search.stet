@@ -43,7 +43,8 @@ pub fn choose_teams(draft: Draft) -> List<List<PersonId>> {
     search.climb(search.fillable)
   })
 
-  // This only ends on teams from which no seat could be won back, whatever it would have cost.
+  // Prices steer the climb away from dear people, even those who would save a booked seat. So teams
+  // that lose a seat only stand once a search without prices has failed to do better.
   while best.score.lost_seats > 0 {
     regained = best_run(draft.without_prices(), best.teams, (edit search) => search.regain_seats())
     if regained.score >= best.score.without_prices() { break }
@@ -140,7 +141,7 @@ fn Search.disturb(edit self, start: BoothId) {
 fn Search.force_someone_into(edit self, booth: BoothId) -> BoothId? {
   displaced = @draft.booths[booth].displaced()
   is_return = not displaced.is_empty() and @rng.chance(0.5)
-  person = if is_return { @pick(displaced) } else { @pick(@draft.booths[booth].candidates) }
+  person = if is_return { @pick(displaced) } else { @pick_candidate(booth) }
   var robbed: BoothId? = none
   while @draft.clash(person, booth) is some(other) {
     @unseat(person, other)
@@ -150,6 +151,14 @@ fn Search.force_someone_into(edit self, booth: BoothId) -> BoothId? {
   if @draft.booths[booth].vacancies() == 0 { @dismiss_one(booth) }
   @seat(person, booth)
   robbed
+}
+
+// Without prices, people who understand the same languages are alike. So each kind then gets an
+// equal chance, and a rare one isn't lost in a long list.
+fn Search.pick_candidate(edit self, booth: BoothId) -> PersonId {
+  if @draft.has_prices { return @pick(@draft.booths[booth].candidates) }
+  kind = @rng.below(@draft.booths[booth].kinds.size)
+  @pick(@draft.booths[booth].kinds[kind])
 }
 
 // A fee is only saved once all of a person's seats are given up, so half the time they all are.

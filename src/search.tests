@@ -5,7 +5,7 @@ import ./timetable { Timetable }
 const ana = 0
 const blas = 1
 
-// Each session has a Spanish booth of one, and Ana is booked for the first. Starting from `teams`,
+// Each booth is for one, and Ana is booked for the first session's Spanish. Starting from `teams`,
 // it returns who sits in each once the simple moves have been tried, with no random steps.
 fn after_simple_moves(sessions: [Session], people: [Interpreter], teams: [PersonId]) -> Text {
   entry = booking("Ana", 500, [seat(sessions[0], "es")])
@@ -31,6 +31,14 @@ test "two people trade just the seats that they have to" {
   sessions = hearings("09:00-11:00 10:00-12:00 11:00-13:00 12:00-14:00 15:00-16:00")
   expect after_simple_moves(sessions, equals(), [blas, ana, blas, ana, blas])
     == "Ana Blas Ana Blas Blas"
+}
+
+test "another newcomer makes way for whoever can give the booked person a relay" {
+  hearing = session("09:00-11:00", "pl de", "es en", 1)
+  people = [person("Ana", "en", "es"), person("Blas", "pl de", "es")][..]
+    + List.filled_by(300, at => person("E{at}", "es", "en"))
+    + [person("Marta", "pl de", "en", 9000)]
+  expect after_simple_moves([hearing], people, [blas, 2]) == "Ana Marta"
 }
 
 test "a seat stays lost if winning it back would open a gap" {
