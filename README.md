@@ -177,8 +177,8 @@ planning afresh.
   Nobody is `retimed` into a session that anyone is booked for as it stands. This says where the
   seat is, and not that its person keeps it.
 - The list of changes has every seat that's lost, retimed or added, and nothing else. A lost seat is
-  `withdrawn` just when its person has left, or is away during both its booked time and the time
-  that it has now.
+  `withdrawn` just when its person has left, or is away during some of its booked time and some of
+  the time that it has now.
 - No plan is made from an input with two people of one name, or two sessions of one name and time.
   Nor is one made from bookings that give a person's date or seat twice, or put a seat under the
   wrong date.

@@ -55,6 +55,10 @@ pub fn fee_of(person: Interpreter, plan: Plan, timetable: Timetable) -> Fee {
   claim (result.days > 0) == is_paid(person, plan, timetable)
 
   days = paid_days(person, plan, timetable)
+  prove if timetable.booked.entries.is_empty() {
+    every day in days { day.fee.units == person.day_fee.units }
+  }
+
   Fee { days: days.size, cents: days.sum(day => i128(day.fee.units)) }
 }
 

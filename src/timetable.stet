@@ -28,6 +28,9 @@ pub fn Timetable.new(take sessions: List<Session>, take booked: Bookings) -> Tim
 }
 
 pub fn Timetable.of(plan: Plan, booked: Bookings) -> Timetable {
+  claim result.sessions == plan.sessions.map(staffed => staffed.session)
+  claim identical(result.booked, booked)
+
   Timetable(plan.sessions.map(staffed => staffed.session), booked)
 }
 
