@@ -1,4 +1,5 @@
 # Reviews
+Both bugs below have since been fixed, and their examples are in src/staffing.tests.
 
 ## 2027-01-09, at bd4dfa8
 One new bug was found. The bug in the review below is still open.
