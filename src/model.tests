@@ -1,5 +1,5 @@
 // A slow and obvious planner, which tries every way to seat a conference's people. It's written
-// from the rules in NOTES.md, and calls none of the program's code.
+// from the rules in README.md and NOTES.md, and calls none of the program's code.
 import random
 import time
 import ./bookings { Booking, Seat }
