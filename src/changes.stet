@@ -2,7 +2,7 @@
 import ./bookings { Bookings, Seat, SeatKey }
 import ./conference { Interpreter, Name, has_distinct_names, name_key }
 import ./plan { Plan }
-import ./timetable { Timetable, is_current_time, misses_both_times }
+import ./commitments { Commitments, is_current_time, misses_both_times }
 
 // A person in a seat.
 pub data Place { interpreter: Name, seat: Seat }
@@ -85,10 +85,10 @@ spec fn is_added(place: Place, plan: Plan, booked: Bookings) -> Bool {
 }
 
 // They're no longer among the interpreters, or can make neither of the seat's times.
-spec fn has_withdrawn(place: Place, interpreters: [Interpreter], timetable: Timetable) -> Bool {
+spec fn has_withdrawn(place: Place, interpreters: [Interpreter], commitments: Commitments) -> Bool {
   every person in interpreters {
     if name_key(person.name) == name_key(place.interpreter) {
-      misses_both_times(person, place.seat, timetable)
+      misses_both_times(person, place.seat, commitments)
     }
   }
 }
@@ -115,7 +115,7 @@ pub fn find(plan: Plan, interpreters: [Interpreter], booked: Bookings) -> List<C
     every change in result {
       if change.kind is :withdrawn | :released {
         (change.kind is :withdrawn)
-          == has_withdrawn(change.place, interpreters, Timetable.of(plan, booked))
+          == has_withdrawn(change.place, interpreters, Commitments.of(plan, booked))
       }
     }
   }
@@ -138,12 +138,12 @@ pub fn find(plan: Plan, interpreters: [Interpreter], booked: Bookings) -> List<C
 
   planned = planned_places(plan)
   held = held_places(booked, plan)
-  losses(lost_places(planned, held), interpreters, Timetable.of(plan, booked))
+  losses(lost_places(planned, held), interpreters, Commitments.of(plan, booked))
     + retimed_places(planned, held).map(place => Change { kind: :retimed, place })
     + added_places(planned, held).map(place => Change { kind: :added, place })
 }
 
-fn losses(lost: [Place], interpreters: [Interpreter], timetable: Timetable) -> List<Change> {
+fn losses(lost: [Place], interpreters: [Interpreter], commitments: Commitments) -> List<Change> {
   claim result.size == lost.size
   claim every at, change in result {
     change.place == lost[at] and change.kind is :withdrawn | :released
@@ -151,14 +151,14 @@ fn losses(lost: [Place], interpreters: [Interpreter], timetable: Timetable) -> L
 
   claim if has_distinct_names(interpreters) {
     every change in result {
-      (change.kind is :withdrawn) == has_withdrawn(change.place, interpreters, timetable)
+      (change.kind is :withdrawn) == has_withdrawn(change.place, interpreters, commitments)
     }
   }
 
   people = Map.of(interpreters, person => (name_key(person.name), person))
   lost.map(place => {
     is_available = people.get(name_key(place.interpreter)) is some(person)
-      and not timetable.has_withdrawn(person, place.seat)
+      and not commitments.has_withdrawn(person, place.seat)
     Change { kind: if is_available { :released } else { :withdrawn }, place }
   })
 }
@@ -207,10 +207,10 @@ fn held_places(booked: Bookings, plan: Plan) -> List<HeldPlace> {
     }
   }
 
-  timetable = Timetable.of(plan, booked)
+  commitments = Commitments.of(plan, booked)
   booked_places(booked).map(place => HeldPlace {
     booked: place,
-    now: Place { ..place, seat: timetable.follow(place.seat) },
+    now: Place { ..place, seat: commitments.follow(place.seat) },
   })
 }
 

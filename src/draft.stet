@@ -3,7 +3,7 @@
 import ./bookings { Booking, Seat, SeatKey }
 import ./conference { Interpreter, Language, Price, Session }
 import ./period { Period }
-import ./timetable { Timetable }
+import ./commitments { Commitments }
 
 pub type PersonId = Size  // A position in the list of interpreters.
 pub type BoothId = Size   // The booths are numbered through the day's sessions, in order.
@@ -74,7 +74,7 @@ pub fn Draft.new(
   interpreters: [Interpreter],
   relay_cost: Price,
   held: Map<PersonId, Booking>,
-  timetable: Timetable,
+  commitments: Commitments,
 ) -> Draft {
   var languages = List<Language>()
   for session in sessions {
@@ -85,7 +85,7 @@ pub fn Draft.new(
   var holders = Map<SeatKey, List<PersonId>>()
   for id, entry in held {
     for seat in entry.seats {
-      holders.get_or_insert(timetable.follow(seat).key(), []).push(id)
+      holders.get_or_insert(commitments.follow(seat).key(), []).push(id)
     }
   }
 
@@ -122,7 +122,7 @@ pub fn Draft.new(
 
   people = List.filled_by(interpreters.size, id => {
     person = interpreters[id]
-    is_owed = held.get(id) is some(entry) and not timetable.has_lapsed(entry, person)
+    is_owed = held.get(id) is some(entry) and not commitments.has_lapsed(entry, person)
     Person {
       fee_cents: if is_owed { 0 } else { person.day_fee.units },
       understands: ids_of(person.understands, languages),

@@ -8,7 +8,7 @@ fn empty_day() -> Draft {
     session("13:00-15:00", "en", "es"),
   ]
   people = [person("Ana", "en pl", "es", 600), person("Blaise", "es", "fr", 400)]
-  Draft(sessions, people, 100, Map(), Timetable(sessions, booked([])))
+  Draft(sessions, people, 100, Map(), Commitments(sessions, booked([])))
 }
 
 const ana = 0
@@ -66,8 +66,8 @@ test "without prices, fees and relay count for nothing" {
 test "a booked seat is lost until its holder sits in it, and an owed day costs nothing more" {
   morning = session("09:00-13:00", "en", "es fr", 1)
   owed = Map.of_pairs([(PersonId(ana), booking("Ana", 900, [seat(morning, "fr")]))])
-  timetable = Timetable([morning], booked(owed.values()))
-  var draft = Draft([morning], [person("Ana", "en", "es fr", 600)], 100, owed, timetable)
+  commitments = Commitments([morning], booked(owed.values()))
+  var draft = Draft([morning], [person("Ana", "en", "es fr", 600)], 100, owed, commitments)
   draft.seat(ana, 0)
   expect draft.score() == Score { empty_booths: 1, uncovered_pairs: 1, lost_seats: 1 }
 
@@ -86,8 +86,8 @@ test "without prices, a hire who gives a booked person a relay comes before one 
     person("Marta", "pl", "en"),
   ]
   entry = booking("Ana", 500, [seat(hearing, "es")])
-  timetable = Timetable([hearing], booked([entry]))
-  var draft = Draft([hearing], people, 100, Map.of_pairs([(PersonId(ana), entry)]), timetable)
+  commitments = Commitments([hearing], booked([entry]))
+  var draft = Draft([hearing], people, 100, Map.of_pairs([(PersonId(ana), entry)]), commitments)
     .without_prices()
   draft.seat(ana, 0)
   draft.seat(1, 0)

@@ -3,7 +3,7 @@ import time
 import ./bookings { Booking, Bookings, Seat }
 import ./conference { Interpreter, name_key }
 import ./plan { Plan, sits_in }
-import ./timetable { Timetable, is_current_time, is_owed }
+import ./commitments { Commitments, is_current_time, is_owed }
 
 pub data Fee { days: Size, cents: i128 }
 
@@ -11,13 +11,15 @@ pub spec fn works_on(date: time.Date, name: Str, plan: Plan) -> Bool {
   any staffed in plan.sessions { staffed.session.when.date == date and sits_in(staffed, name) }
 }
 
-pub spec fn is_owed_for(date: time.Date, person: Interpreter, timetable: Timetable) -> Bool {
-  any entry in timetable.booked.entries { entry.date == date and is_owed(entry, person, timetable) }
+pub spec fn is_owed_for(date: time.Date, person: Interpreter, commitments: Commitments) -> Bool {
+  any entry in commitments.booked.entries {
+    entry.date == date and is_owed(entry, person, commitments)
+  }
 }
 
-pub spec fn is_paid(person: Interpreter, plan: Plan, timetable: Timetable) -> Bool {
+pub spec fn is_paid(person: Interpreter, plan: Plan, commitments: Commitments) -> Bool {
   (any staffed in plan.sessions { sits_in(staffed, person.name) })
-    or any entry in timetable.booked.entries { is_owed(entry, person, timetable) }
+    or any entry in commitments.booked.entries { is_owed(entry, person, commitments) }
 }
 
 // It's this person's day, and they're seated at the time that one of its seats has now.
@@ -25,11 +27,11 @@ spec fn has_kept_seat(
   entry: Booking,
   person: Interpreter,
   plan: Plan,
-  timetable: Timetable,
+  commitments: Commitments,
 ) -> Bool {
   name_key(entry.interpreter) == name_key(person.name) and any seat in entry.seats {
     any staffed in plan.sessions {
-      is_current_time(staffed.session.when, seat, timetable.sessions, timetable.booked)
+      is_current_time(staffed.session.when, seat, commitments.sessions, commitments.booked)
         and any team in staffed.teams { team.members.has(person) }
     }
   }
@@ -39,23 +41,23 @@ proof fn a_kept_seat_is_owed(
   entry: Booking,
   person: Interpreter,
   plan: Plan,
-  timetable: Timetable,
+  commitments: Commitments,
 ) {
-  claim if has_kept_seat(entry, person, plan, timetable) { is_owed(entry, person, timetable) }
+  claim if has_kept_seat(entry, person, plan, commitments) { is_owed(entry, person, commitments) }
 }
 
-pub fn fee_of(person: Interpreter, plan: Plan, timetable: Timetable) -> Fee {
-  claim result.days == paid_days(person, plan, timetable).size
-  claim result.cents == paid_days(person, plan, timetable).sum(day => day.fee.units)
-  claim if timetable.booked.entries.is_empty() {
+pub fn fee_of(person: Interpreter, plan: Plan, commitments: Commitments) -> Fee {
+  claim result.days == paid_days(person, plan, commitments).size
+  claim result.cents == paid_days(person, plan, commitments).sum(day => day.fee.units)
+  claim if commitments.booked.entries.is_empty() {
     result.cents == result.days * person.day_fee.units
   }
 
   // Nobody works for nothing, and nobody is paid for staying at home unless they're owed it.
-  claim (result.days > 0) == is_paid(person, plan, timetable)
+  claim (result.days > 0) == is_paid(person, plan, commitments)
 
-  days = paid_days(person, plan, timetable)
-  prove if timetable.booked.entries.is_empty() {
+  days = paid_days(person, plan, commitments)
+  prove if commitments.booked.entries.is_empty() {
     every day in days { day.fee.units == person.day_fee.units }
   }
 
@@ -64,50 +66,50 @@ pub fn fee_of(person: Interpreter, plan: Plan, timetable: Timetable) -> Fee {
 
 // Every paid day, in the order of the interpreters and then by date.
 pub fn bookings_of(plan: Plan, interpreters: [Interpreter], booked: Bookings) -> List<Booking> {
-  timetable = Timetable.of(plan, booked)
-  interpreters.flat_map(person => paid_days(person, plan, timetable))
+  commitments = Commitments.of(plan, booked)
+  interpreters.flat_map(person => paid_days(person, plan, commitments))
 }
 
-fn paid_days(person: Interpreter, plan: Plan, timetable: Timetable) -> List<Booking> {
+fn paid_days(person: Interpreter, plan: Plan, commitments: Commitments) -> List<Booking> {
   // Each day that's worked or owed is paid exactly once, and no other day is.
   claim result.all_distinct(day => day.date)
   claim every date: time.Date {
     (any day in result { day.date == date })
-      == (works_on(date, person.name, plan) or is_owed_for(date, person, timetable))
+      == (works_on(date, person.name, plan) or is_owed_for(date, person, commitments))
   }
 
   claim every day in result {
     day.interpreter == person.name
       and day.seats.is_empty() == not works_on(day.date, person.name, plan)
-      and (is_owed_for(day.date, person, timetable) or day.fee == person.day_fee)
-      and every entry in timetable.booked.entries {
-        if entry.date == day.date and is_owed(entry, person, timetable) { day.fee == entry.fee }
+      and (is_owed_for(day.date, person, commitments) or day.fee == person.day_fee)
+      and every entry in commitments.booked.entries {
+        if entry.date == day.date and is_owed(entry, person, commitments) { day.fee == entry.fee }
       }
   }
 
   // A day with a kept seat is paid at its booked fee, whatever the rule for lapsing says.
   claim every day in result {
-    every entry in timetable.booked.entries {
-      if entry.date == day.date and has_kept_seat(entry, person, plan, timetable) {
+    every entry in commitments.booked.entries {
+      if entry.date == day.date and has_kept_seat(entry, person, plan, commitments) {
         day.fee == entry.fee
       }
     }
   }
 
   seats = seats_of(person.name, plan)
-  owed = timetable.owed_to(person)
+  owed = commitments.owed_to(person)
   prove every date: time.Date {
     (any seat in seats { seat.when.date == date }) == works_on(date, person.name, plan)
   }
 
   prove every date: time.Date {
-    (any entry in owed { entry.date == date }) == is_owed_for(date, person, timetable)
+    (any entry in owed { entry.date == date }) == is_owed_for(date, person, commitments)
   }
 
-  prove every entry in timetable.booked.entries {
-    if has_kept_seat(entry, person, plan, timetable) { is_owed(entry, person, timetable) }
+  prove every entry in commitments.booked.entries {
+    if has_kept_seat(entry, person, plan, commitments) { is_owed(entry, person, commitments) }
   } by {
-    a_kept_seat_is_owed(entry, person, plan, timetable)
+    a_kept_seat_is_owed(entry, person, plan, commitments)
   }
 
   prove every first in owed {

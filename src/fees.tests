@@ -10,9 +10,9 @@ test "a fee is paid once for each day worked" {
   didier = person("Didier", "en", "fr")
   conference = Conference { sessions: [morning, next_day, afternoon], interpreters: [ana, didier] }
   plan = staffing.staff(conference, 100, Bookings.empty())
-  timetable = Timetable.of(plan, Bookings.empty())
-  expect fee_of(ana, plan, timetable) == Fee { days: 2, cents: 1200_50 }
-  expect fee_of(didier, plan, timetable) == Fee { days: 0, cents: 0 }
+  commitments = Commitments.of(plan, Bookings.empty())
+  expect fee_of(ana, plan, commitments) == Fee { days: 2, cents: 1200_50 }
+  expect fee_of(didier, plan, commitments) == Fee { days: 0, cents: 0 }
 }
 
 // Ana now charges 700, and was booked at 600 for some of the morning and the afternoon. The only
@@ -24,7 +24,7 @@ fn anas_fee(booked_times: Str, away_times: Str, has_evening: Bool) -> Fee {
   sessions = [session("19:00-21:00", "en", "es", 1)].filter(_ => has_evening)
   held = booked([booking(" ANA", 600, seats)])
   plan = staffing.staff(Conference { sessions, interpreters: [ana] }, 100, held)
-  fee_of(ana, plan, Timetable.of(plan, held))
+  fee_of(ana, plan, Commitments.of(plan, held))
 }
 
 test anas_fee {

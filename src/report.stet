@@ -10,7 +10,7 @@ import ./plan { Plan, StaffedSession }
 import ./routes {
   Route, Team, count_able, count_able_by_relay, has_path, people_able, route, weaker_leg,
 }
-import ./timetable { Timetable }
+import ./commitments { Commitments }
 
 pub fn write(
   plan: Plan,
@@ -33,7 +33,7 @@ pub fn write(
   }
 
   sections.push(heading("Fees"))
-  rows = fee_rows(plan, interpreters, Timetable.of(plan, booked))
+  rows = fee_rows(plan, interpreters, Commitments.of(plan, booked))
   sections.push(unicode.format_table(rows, [:left, :right, :right]))
   owed = days_without_seats(plan, interpreters, booked)
   if not owed.is_empty() { sections.push(owed) }
@@ -193,11 +193,11 @@ fn change_rows(found: [Change]) -> List<List<Text>> {
   rows
 }
 
-fn fee_rows(plan: Plan, interpreters: [Interpreter], timetable: Timetable) -> List<List<Text>> {
-  claim result.size == 2 + interpreters.count(person => is_paid(person, plan, timetable))
+fn fee_rows(plan: Plan, interpreters: [Interpreter], commitments: Commitments) -> List<List<Text>> {
+  claim result.size == 2 + interpreters.count(person => is_paid(person, plan, commitments))
   claim every person in interpreters {
-    if is_paid(person, plan, timetable) {
-      fee = fees.fee_of(person, plan, timetable)
+    if is_paid(person, plan, commitments) {
+      fee = fees.fee_of(person, plan, commitments)
       any row in result {
         row.size == 3
           and row[0] == person.name
@@ -208,13 +208,13 @@ fn fee_rows(plan: Plan, interpreters: [Interpreter], timetable: Timetable) -> Li
   }
 
   claim any total: i128 {
-    total == interpreters.sum(person => fees.fee_of(person, plan, timetable).cents)
+    total == interpreters.sum(person => fees.fee_of(person, plan, commitments).cents)
       and result[result.size - 1][2] == euros(total)
   }
 
   var rows: List<List<Text>> = [["Interpreter", "Days", "EUR"]], total_cents = i128(0)
   for person in interpreters {
-    fee = fees.fee_of(person, plan, timetable)
+    fee = fees.fee_of(person, plan, commitments)
     if fee.days > 0 { rows.push([person.name, "{fee.days}", euros(fee.cents)]) }
     total_cents += fee.cents
   }

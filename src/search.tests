@@ -1,6 +1,6 @@
 import ./conference { Interpreter, Session }
 import ./fixtures { booked, booking, person, seat, session }
-import ./timetable { Timetable }
+import ./commitments { Commitments }
 
 const ana = 0
 const blas = 1
@@ -10,7 +10,7 @@ const blas = 1
 fn after_simple_moves(sessions: [Session], people: [Interpreter], teams: [PersonId]) -> Text {
   entry = booking("Ana", 500, [seat(sessions[0], "es")])
   held = Map.of_pairs([(PersonId(ana), entry)])
-  day = Draft(sessions, people, 100, held, Timetable(sessions, booked([entry])))
+  day = Draft(sessions, people, 100, held, Commitments(sessions, booked([entry])))
   outcome = best_run(day.without_prices(), teams.map(id => List.filled(1, id)), (edit search) => {
     search.undo_simple_losses()
     search.outcome()

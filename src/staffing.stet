@@ -7,7 +7,7 @@ import ./draft { Draft, PersonId }
 import ./plan { Plan, StaffedSession, approve, belongs_to }
 import ./routes { Team }
 import ./search
-import ./timetable { Timetable }
+import ./commitments { Commitments }
 
 // `relay_cost` is the most that's worth paying to avoid one use of relay.
 pub fn staff(conference: Conference, relay_cost: Price, booked: Bookings) -> Plan {
@@ -35,11 +35,11 @@ fn propose(conference: Conference, relay_cost: Price, booked: Bookings) -> List<
     }
   }
 
-  timetable = Timetable(conference.sessions, booked)
+  commitments = Commitments(conference.sessions, booked)
   var proposal = conference.sessions.map(session => StaffedSession { session, teams: [] })
   for date, sessions in conference.sessions.group_by(session => session.when.date) {
     held = held_by_date.swap_remove(date) else Map<PersonId, Booking>()
-    day = Draft(sessions, conference.interpreters, relay_cost, held, timetable)
+    day = Draft(sessions, conference.interpreters, relay_cost, held, commitments)
     teams = search.choose_teams(day)
     var booth_id = 0
     for edit staffed in proposal {

@@ -1,11 +1,12 @@
-// Where a booked seat is now, since its session may have moved, and whether its day is still owed.
+// What the bookings commit the agency to, now that the conference may have changed: where each
+// booked seat is, who has withdrawn, and which days are still owed.
 import ./bookings { Booking, Bookings, Seat }
 import ./conference { Interpreter, Session, name_key }
 import ./period { Period }
 import ./plan { Plan }
 
 // The lists hold what's too slow to work out again for every seat.
-pub type Timetable {
+pub type Commitments {
   pub readonly sessions: List<Session>,
   pub readonly booked: Bookings,
   name_keys: List<Text>,
@@ -17,21 +18,21 @@ pub type Timetable {
     @has_team[at] == @booked.has_seat_in(session.name, session.when)
   }
 
-pub fn Timetable.new(take sessions: List<Session>, take booked: Bookings) -> Timetable {
+pub fn Commitments.new(take sessions: List<Session>, take booked: Bookings) -> Commitments {
   claim result.sessions == old sessions and identical(result.booked, old booked)
 
   seats = booked.entries.flat_map(entry => entry.seats)
   taken = Set.of(seats.map(seat => (name_key(seat.session), seat.when)))
   name_keys = sessions.map(session => name_key(session.name))
   has_team = sessions.map(session => taken.has((name_key(session.name), session.when)))
-  Timetable { sessions, booked, name_keys, has_team }
+  Commitments { sessions, booked, name_keys, has_team }
 }
 
-pub fn Timetable.of(plan: Plan, booked: Bookings) -> Timetable {
+pub fn Commitments.of(plan: Plan, booked: Bookings) -> Commitments {
   claim result.sessions == plan.sessions.map(staffed => staffed.session)
   claim identical(result.booked, booked)
 
-  Timetable(plan.sessions.map(staffed => staffed.session), booked)
+  Commitments(plan.sessions.map(staffed => staffed.session), booked)
 }
 
 spec fn has_name_of(seat: Seat, session: Session) -> Bool {
@@ -77,7 +78,7 @@ pub spec fn is_current_time(
 }
 
 // The seat at the time that its session has now. It's unchanged if it has no session to follow.
-pub fn Timetable.follow(self, seat: Seat) -> Seat {
+pub fn Commitments.follow(self, seat: Seat) -> Seat {
   claim result.session == seat.session and result.booth == seat.booth
   claim every when: Period {
     is_current_time(when, seat, @sessions, @booked) == (when == result.when)
@@ -122,16 +123,16 @@ pub fn Timetable.follow(self, seat: Seat) -> Seat {
 }
 
 // They're away during some of the seat's booked time, and during some of the time that it has now.
-pub spec fn misses_both_times(person: Interpreter, seat: Seat, timetable: Timetable) -> Bool {
+pub spec fn misses_both_times(person: Interpreter, seat: Seat, commitments: Commitments) -> Bool {
   opaque
   (any absence in person.away { absence.overlaps(seat.when) }) and every when: Period {
-    if is_current_time(when, seat, timetable.sessions, timetable.booked) {
+    if is_current_time(when, seat, commitments.sessions, commitments.booked) {
       any absence in person.away { absence.overlaps(when) }
     }
   }
 }
 
-pub fn Timetable.has_withdrawn(self, holder: Interpreter, seat: Seat) -> Bool {
+pub fn Commitments.has_withdrawn(self, holder: Interpreter, seat: Seat) -> Bool {
   claim result == misses_both_times(holder, seat, self)
 
   now = @follow(seat)
@@ -146,18 +147,18 @@ pub fn Timetable.has_withdrawn(self, holder: Interpreter, seat: Seat) -> Bool {
 }
 
 // It's this person's day, and they haven't withdrawn from every one of its seats, if it has any.
-pub spec fn is_owed(entry: Booking, person: Interpreter, timetable: Timetable) -> Bool {
+pub spec fn is_owed(entry: Booking, person: Interpreter, commitments: Commitments) -> Bool {
   name_key(entry.interpreter) == name_key(person.name)
     and not (entry.seats.size > 0
-      and every seat in entry.seats { misses_both_times(person, seat, timetable) })
+      and every seat in entry.seats { misses_both_times(person, seat, commitments) })
 }
 
-pub fn Timetable.has_lapsed(self, entry: Booking, holder: Interpreter) -> Bool {
+pub fn Commitments.has_lapsed(self, entry: Booking, holder: Interpreter) -> Bool {
   not entry.seats.is_empty() and entry.seats.all(seat => @has_withdrawn(holder, seat))
 }
 
 // The person's booked days that haven't lapsed.
-pub fn Timetable.owed_to(self, person: Interpreter) -> List<Booking> {
+pub fn Commitments.owed_to(self, person: Interpreter) -> List<Booking> {
   claim every entry in result { @booked.entries.has(entry) and is_owed(entry, person, self) }
   claim every entry in @booked.entries {
     if is_owed(entry, person, self) { result.has(entry) }
