@@ -95,7 +95,10 @@ spec fn has_withdrawn(place: Place, interpreters: [Interpreter], commitments: Co
 
 // The lost seats in the order of the bookings. Then the retimed ones, and then the added ones, each
 // in the order of the plan.
-pub fn find(plan: Plan, interpreters: [Interpreter], booked: Bookings) -> List<Change> {
+pub fn find(plan: Plan, interpreters: [Interpreter], commitments: Commitments) -> List<Change> {
+  proved require commitments.is_for(plan)
+  spec booked = commitments.booked
+
   // Every seat that's lost, retimed or added is listed as that, and nothing else is listed.
   claim every place: Place {
     (any change in result {
@@ -114,8 +117,7 @@ pub fn find(plan: Plan, interpreters: [Interpreter], booked: Bookings) -> List<C
   claim if has_distinct_names(interpreters) {
     every change in result {
       if change.kind is :withdrawn | :released {
-        (change.kind is :withdrawn)
-          == has_withdrawn(change.place, interpreters, Commitments.of(plan, booked))
+        (change.kind is :withdrawn) == has_withdrawn(change.place, interpreters, commitments)
       }
     }
   }
@@ -137,8 +139,8 @@ pub fn find(plan: Plan, interpreters: [Interpreter], booked: Bookings) -> List<C
   }
 
   planned = planned_places(plan)
-  held = held_places(booked, plan)
-  losses(lost_places(planned, held), interpreters, Commitments.of(plan, booked))
+  held = held_places(commitments, plan)
+  losses(lost_places(planned, held), interpreters, commitments)
     + retimed_places(planned, held).map(place => Change { kind: :retimed, place })
     + added_places(planned, held).map(place => Change { kind: :added, place })
 }
@@ -196,19 +198,19 @@ fn added_places(planned: [Place], held: [HeldPlace]) -> List<Place> {
   planned.filter(place => not keys.has(place.key()))
 }
 
-fn held_places(booked: Bookings, plan: Plan) -> List<HeldPlace> {
+fn held_places(commitments: Commitments, plan: Plan) -> List<HeldPlace> {
+  proved require commitments.is_for(plan)
   claim every place: Place {
-    (any one in result { one.booked == place }) == is_booked(place, booked)
+    (any one in result { one.booked == place }) == is_booked(place, commitments.booked)
   }
 
   claim every one in result {
     every taken: Place {
-      is_same(taken, one.now) == keeps(taken, one.booked, plan, booked)
+      is_same(taken, one.now) == keeps(taken, one.booked, plan, commitments.booked)
     }
   }
 
-  commitments = Commitments.of(plan, booked)
-  booked_places(booked).map(place => HeldPlace {
+  booked_places(commitments.booked).map(place => HeldPlace {
     booked: place,
     now: Place { ..place, seat: commitments.follow(place.seat) },
   })

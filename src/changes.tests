@@ -12,7 +12,7 @@ fn changes_from(take entries: List<Booking>) -> Text {
   conference = Conference { sessions: [hearing()], interpreters: [carmen] + seated }
   staffed = StaffedSession { session: hearing(), teams: [team("es", seated)] }
   approved = approve(conference, [staffed]) else panic("the teams keep the rules")
-  changes = find(approved, conference.interpreters, booked(entries))
+  changes = find(approved, conference.interpreters, booked(conference, entries))
   changes.map(change => "{change.kind.name} {change.place.interpreter}").join(", ")
 }
 

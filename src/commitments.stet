@@ -1,16 +1,20 @@
 // What the bookings commit the agency to, now that the conference may have changed: where each
 // booked seat is, who has withdrawn, and which days are still owed.
+import time
 import ./bookings { Booking, Bookings, Seat }
-import ./conference { Interpreter, Session, name_key }
+import ./conference { Conference, Interpreter, Session, name_key }
 import ./period { Period }
 import ./plan { Plan }
 
-// The lists hold what's too slow to work out again for every seat.
+// A run makes one of these, and it's how the bookings reach the search, the fees and the report.
+// The private fields hold what's too slow to work out again for every seat or every day.
 pub type Commitments {
   pub readonly sessions: List<Session>,
   pub readonly booked: Bookings,
+  pub readonly is_replan: Bool,  // Bookings were given, though there may be none in the file.
   name_keys: List<Text>,
   has_team: List<Bool>,
+  held_by_date: Map<time.Date, Map<Size, Booking>>,
 }
   claim @name_keys.size == @sessions.size and @has_team.size == @sessions.size
   claim every at, session in @sessions { @name_keys[at] == name_key(session.name) }
@@ -18,21 +22,42 @@ pub type Commitments {
     @has_team[at] == @booked.has_seat_in(session.name, session.when)
   }
 
-pub fn Commitments.new(take sessions: List<Session>, take booked: Bookings) -> Commitments {
-  claim result.sessions == old sessions and identical(result.booked, old booked)
+// `given` is none when the conference is planned afresh.
+pub fn Commitments.new(conference: Conference, take given: Bookings?) -> Commitments {
+  claim result.sessions == conference.sessions and result.is_replan == (old given is not none)
+  claim identical(result.booked, (old given) else Bookings.empty())
 
+  is_replan = given is not none
+  booked = given else Bookings.empty()
+  sessions = conference.sessions
   seats = booked.entries.flat_map(entry => entry.seats)
   taken = Set.of(seats.map(seat => (name_key(seat.session), seat.when)))
   name_keys = sessions.map(session => name_key(session.name))
   has_team = sessions.map(session => taken.has((name_key(session.name), session.when)))
-  Commitments { sessions, booked, name_keys, has_team }
+  held_by_date = index_by_date(booked, conference.interpreters)
+  Commitments { sessions, booked, is_replan, name_keys, has_team, held_by_date }
 }
 
-pub fn Commitments.of(plan: Plan, booked: Bookings) -> Commitments {
-  claim result.sessions == plan.sessions.map(staffed => staffed.session)
-  claim identical(result.booked, booked)
+fn index_by_date(
+  booked: Bookings,
+  interpreters: [Interpreter],
+) -> Map<time.Date, Map<Size, Booking>> {
+  var by_date = Map<time.Date, Map<Size, Booking>>()
+  for at, person in interpreters {
+    for entry in booked.held_by(person) { by_date.get_or_insert(entry.date, Map())[at] = entry }
+  }
 
-  Commitments(plan.sessions.map(staffed => staffed.session), booked)
+  by_date
+}
+
+// That date's bookings, even those that have lapsed, by their holder's position in the conference's
+// interpreters. It leaves out the people who have left.
+pub fn Commitments.held_on(self, date: time.Date) -> Map<Size, Booking> {
+  @held_by_date.get(date) else Map<Size, Booking>()
+}
+
+pub spec fn Commitments.is_for(self, plan: Plan) -> Bool {
+  @sessions == plan.sessions.map(staffed => staffed.session)
 }
 
 spec fn has_name_of(seat: Seat, session: Session) -> Bool {

@@ -4,8 +4,8 @@ fn booked_seat() -> Seat { seat(session("10:00-12:00", "en", "es"), "es") }
 
 // Where that seat is now, if someone else is booked for `others`.
 fn followed(sessions: [Session], others: [Seat] = []) -> Seat {
-  held = booked([booking("Ana", 500, [booked_seat()]), booking("Blas", 500, others)])
-  Commitments(sessions, held).follow(booked_seat())
+  held = [booking("Ana", 500, [booked_seat()]), booking("Blas", 500, others)]
+  booked(Conference { sessions, interpreters: [] }, held).follow(booked_seat())
 }
 
 // The time of a seat that was booked for 10:00-12:00, once the hearings are at these times.

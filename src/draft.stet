@@ -1,9 +1,10 @@
 // One day's teams while they're being chosen. It's a compact copy of the day, with numbers in place
 // of names, that's quick to change and to score.
-import ./bookings { Booking, Seat, SeatKey }
-import ./conference { Interpreter, Language, Price, Session }
-import ./period { Period }
+import time
+import ./bookings { Seat, SeatKey }
 import ./commitments { Commitments }
+import ./conference { Conference, Interpreter, Language, Price, Session }
+import ./period { Period }
 
 pub type PersonId = Size  // A position in the list of interpreters.
 pub type BoothId = Size   // The booths are numbered through the day's sessions, in order.
@@ -68,14 +69,16 @@ pub type Draft {
   lost_seats: Int,
 }
 
-// The sessions are all on one day, and `held` has that day's bookings. Every booth starts empty.
+// One date of the conference. Every booth starts empty.
 pub fn Draft.new(
-  sessions: [Session],
-  interpreters: [Interpreter],
+  conference: Conference,
+  date: time.Date,
   relay_cost: Price,
-  held: Map<PersonId, Booking>,
   commitments: Commitments,
 ) -> Draft {
+  sessions = conference.sessions.filter(session => session.when.date == date)
+  interpreters = conference.interpreters
+  held = commitments.held_on(date)
   var languages = List<Language>()
   for session in sessions {
     for language in session.spoken { languages.push_unique(language) }

@@ -1,4 +1,10 @@
-import ./fixtures { booked, booking, person, seat, session }
+import ./bookings { Booking }
+import ./fixtures { booked, booking, march_8, person, seat, session }
+
+fn draft_of(sessions: [Session], interpreters: [Interpreter], held: [Booking] = []) -> Draft {
+  conference = Conference { sessions, interpreters }
+  Draft(conference, march_8(), 100, booked(conference, held))
+}
 
 // Booths 0 and 1 are the morning's Spanish and French, 2 overlaps them, and 3 comes after them.
 fn empty_day() -> Draft {
@@ -8,7 +14,7 @@ fn empty_day() -> Draft {
     session("13:00-15:00", "en", "es"),
   ]
   people = [person("Ana", "en pl", "es", 600), person("Blaise", "es", "fr", 400)]
-  Draft(sessions, people, 100, Map(), Commitments(sessions, booked([])))
+  draft_of(sessions, people)
 }
 
 const ana = 0
@@ -65,9 +71,8 @@ test "without prices, fees and relay count for nothing" {
 
 test "a booked seat is lost until its holder sits in it, and an owed day costs nothing more" {
   morning = session("09:00-13:00", "en", "es fr", 1)
-  owed = Map.of_pairs([(PersonId(ana), booking("Ana", 900, [seat(morning, "fr")]))])
-  commitments = Commitments([morning], booked(owed.values()))
-  var draft = Draft([morning], [person("Ana", "en", "es fr", 600)], 100, owed, commitments)
+  owed = booking("Ana", 900, [seat(morning, "fr")])
+  var draft = draft_of([morning], [person("Ana", "en", "es fr", 600)], [owed])
   draft.seat(ana, 0)
   expect draft.score() == Score { empty_booths: 1, uncovered_pairs: 1, lost_seats: 1 }
 
@@ -86,9 +91,7 @@ test "without prices, a hire who gives a booked person a relay comes before one 
     person("Marta", "pl", "en"),
   ]
   entry = booking("Ana", 500, [seat(hearing, "es")])
-  commitments = Commitments([hearing], booked([entry]))
-  var draft = Draft([hearing], people, 100, Map.of_pairs([(PersonId(ana), entry)]), commitments)
-    .without_prices()
+  var draft = draft_of([hearing], people, [entry]).without_prices()
   draft.seat(ana, 0)
   draft.seat(1, 0)
   expect draft.score_with(2, 1) == Score { lost_seats: 1 }

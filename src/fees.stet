@@ -1,6 +1,6 @@
 // What a plan costs, with the booked days that are still owed.
 import time
-import ./bookings { Booking, Bookings, Seat }
+import ./bookings { Booking, Seat }
 import ./conference { Interpreter, name_key }
 import ./plan { Plan, sits_in }
 import ./commitments { Commitments, is_current_time, is_owed }
@@ -65,8 +65,11 @@ pub fn fee_of(person: Interpreter, plan: Plan, commitments: Commitments) -> Fee 
 }
 
 // Every paid day, in the order of the interpreters and then by date.
-pub fn bookings_of(plan: Plan, interpreters: [Interpreter], booked: Bookings) -> List<Booking> {
-  commitments = Commitments.of(plan, booked)
+pub fn bookings_of(
+  plan: Plan,
+  interpreters: [Interpreter],
+  commitments: Commitments,
+) -> List<Booking> {
   interpreters.flat_map(person => paid_days(person, plan, commitments))
 }
 

@@ -9,8 +9,8 @@ test "a fee is paid once for each day worked" {
   ana = person("Ana", "en", "es", 600.25)
   didier = person("Didier", "en", "fr")
   conference = Conference { sessions: [morning, next_day, afternoon], interpreters: [ana, didier] }
-  plan = staffing.staff(conference, 100, Bookings.empty())
-  commitments = Commitments.of(plan, Bookings.empty())
+  commitments = Commitments(conference, none)
+  plan = staffing.staff(conference, 100, commitments)
   expect fee_of(ana, plan, commitments) == Fee { days: 2, cents: 1200_50 }
   expect fee_of(didier, plan, commitments) == Fee { days: 0, cents: 0 }
 }
@@ -22,9 +22,9 @@ fn anas_fee(booked_times: Str, away_times: Str, has_evening: Bool) -> Fee {
   ana.away = away_times.words().map(times => period("2027-03-08 {times}"))
   seats = booked_times.words().map(times => seat(session(times, "en", "es"), "es"))
   sessions = [session("19:00-21:00", "en", "es", 1)].filter(_ => has_evening)
-  held = booked([booking(" ANA", 600, seats)])
-  plan = staffing.staff(Conference { sessions, interpreters: [ana] }, 100, held)
-  fee_of(ana, plan, Commitments.of(plan, held))
+  conference = Conference { sessions, interpreters: [ana] }
+  commitments = booked(conference, [booking(" ANA", 600, seats)])
+  fee_of(ana, staffing.staff(conference, 100, commitments), commitments)
 }
 
 test anas_fee {

@@ -1,6 +1,8 @@
 // Short ways for tests to write their inputs. A list of languages is written as in "en fr".
+import time
 import ./bookings { Booking, Bookings, Seat }
-import ./conference { Booth, Headcount, Interpreter, Language, Price, Session }
+import ./commitments { Commitments }
+import ./conference { Booth, Conference, Headcount, Interpreter, Language, Price, Session }
 import ./period { Period }
 import ./routes { Team }
 
@@ -18,6 +20,8 @@ pub fn team(code: Str, take members: List<Interpreter>) -> Team {
   Team { language: language(code), members }
 }
 
+pub fn march_8() -> time.Date { period("2027-03-08").date }
+
 // A session on 8 March 2027, whose booths are all of one size.
 pub fn session(times: Str, spoken: Str, booths: Str, people: Headcount = 2) -> Session {
   Session {
@@ -32,9 +36,10 @@ pub fn seat(meeting: Session, booth: Str) -> Seat { Seat.of(meeting, language(bo
 
 // A booking for 8 March 2027.
 pub fn booking(name: Str, fee: Price, take seats: List<Seat>) -> Booking {
-  Booking { interpreter: name, date: period("2027-03-08").date, fee, seats }
+  Booking { interpreter: name, date: march_8(), fee, seats }
 }
 
-pub fn booked(take entries: List<Booking>) -> Bookings {
-  Bookings.of(entries) catch e { panic("{e.message}") }
+pub fn booked(conference: Conference, take entries: List<Booking>) -> Commitments {
+  held = Bookings.of(entries) catch e { panic("{e.message}") }
+  Commitments(conference, held)
 }

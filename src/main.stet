@@ -3,6 +3,7 @@ import cli
 import io
 import system
 import ./bookings { Bookings }
+import ./commitments { Commitments }
 import ./conference { Price }
 import ./fees
 import ./gaps
@@ -32,19 +33,22 @@ fn report_error(exit_code: u8, message: Str) -> u8 {
   io.report(exit_code, "booths: {system.unquoted_line(message)}")
 }
 
-fn read_bookings(file: cli.File?) -> Bookings {
-  if file is some(named) { bookings.parse(io.read(named.path())) } else { Bookings.empty() }
+fn read_bookings(file: cli.File?) -> Bookings? {
+  claim if succeeds { (result is none) == (file is none) }
+
+  named = try file
+  bookings.parse(io.read(named.path()))
 }
 
 fn main() -> u8 {
   // What's printed is the report of the approved plan for the conference that was read.
   claim before io.write_stdout(output) {
     any conference.parse(_) returned parsed {
-      any read_bookings(file) returned held {
+      any read_bookings(_) returned given {
         any staffing.staff(staffed_for, _, kept) returned chosen {
           staffed_for == parsed
-            and identical(kept, held)
-            and output == report.write(chosen, parsed.interpreters, held, file is not none).bytes
+            and identical(kept, Commitments(parsed, given))
+            and output == report.write(chosen, parsed.interpreters, kept).bytes
         }
       }
     }
@@ -52,8 +56,8 @@ fn main() -> u8 {
 
   // What's saved is the paid days of that plan, and only once it has been printed.
   claim before io.save(_, contents, _) {
-    io.write_stdout returned _ and any staffing.staff(staffed_for, _, held) returned chosen {
-      contents == bookings.write(fees.bookings_of(chosen, staffed_for.interpreters, held)).bytes
+    io.write_stdout returned _ and any staffing.staff(staffed_for, _, kept) returned chosen {
+      contents == bookings.write(fees.bookings_of(chosen, staffed_for.interpreters, kept)).bytes
     }
   }
 
@@ -91,16 +95,16 @@ fn main() -> u8 {
     }
   }
 
-  plan = staffing.staff(input, options.relay_cost, booked)
-  shows_changes = options.booked is not none
-  io.write_stdout(report.write(plan, input.interpreters, booked, shows_changes)) catch e {
+  commitments = Commitments(input, booked)
+  plan = staffing.staff(input, options.relay_cost, commitments)
+  io.write_stdout(report.write(plan, input.interpreters, commitments)) catch e {
     return report_error(exit_output_lost, "the output is incomplete: {e}")
   }
 
   if options.save is some(file) {
     io.save(
       file.path(),
-      bookings.write(fees.bookings_of(plan, input.interpreters, booked)),
+      bookings.write(fees.bookings_of(plan, input.interpreters, commitments)),
     ) catch e {
       return report_error(exit_output_lost, "the bookings weren't saved: {e}")
     }

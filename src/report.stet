@@ -1,7 +1,6 @@
 // Writes a plan out for the person who books the interpreters.
 import printf
 import unicode
-import ./bookings { Bookings }
 import ./changes { Change }
 import ./conference { Interpreter, Language }
 import ./fees { is_paid }
@@ -12,12 +11,9 @@ import ./routes {
 }
 import ./commitments { Commitments }
 
-pub fn write(
-  plan: Plan,
-  interpreters: [Interpreter],
-  booked: Bookings,
-  shows_changes: Bool,
-) -> Text {
+pub fn write(plan: Plan, interpreters: [Interpreter], commitments: Commitments) -> Text {
+  proved require commitments.is_for(plan)
+
   var sections = List<Text>()
   for staffed in plan.sessions {
     sections.push(heading("{staffed.session.name}, {staffed.session.when}"))
@@ -27,15 +23,15 @@ pub fn write(
     if not problems.is_empty() { sections.push(problems) }
   }
 
-  if shows_changes {
+  if commitments.is_replan {
     sections.push(heading("Changes"))
-    sections.push(change_table(changes.find(plan, interpreters, booked)))
+    sections.push(change_table(changes.find(plan, interpreters, commitments)))
   }
 
   sections.push(heading("Fees"))
-  rows = fee_rows(plan, interpreters, Commitments.of(plan, booked))
+  rows = fee_rows(plan, interpreters, commitments)
   sections.push(unicode.format_table(rows, [:left, :right, :right]))
-  owed = days_without_seats(plan, interpreters, booked)
+  owed = days_without_seats(plan, interpreters, commitments)
   if not owed.is_empty() { sections.push(owed) }
   sections.push(summary(plan))
   sections.join("\n")
@@ -223,8 +219,8 @@ fn fee_rows(plan: Plan, interpreters: [Interpreter], commitments: Commitments) -
   rows
 }
 
-fn days_without_seats(plan: Plan, interpreters: [Interpreter], booked: Bookings) -> Text {
-  days = fees.bookings_of(plan, interpreters, booked).filter(day => day.seats.is_empty())
+fn days_without_seats(plan: Plan, interpreters: [Interpreter], commitments: Commitments) -> Text {
+  days = fees.bookings_of(plan, interpreters, commitments).filter(day => day.seats.is_empty())
   lines = days.map(day => {
     name = printf.replace_control_chars(day.interpreter)
     "{name} is owed {euros(day.fee.units)} for {day.date}, with no seat.\n"

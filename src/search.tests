@@ -1,6 +1,5 @@
-import ./conference { Interpreter, Session }
-import ./fixtures { booked, booking, person, seat, session }
-import ./commitments { Commitments }
+import ./conference { Conference, Interpreter, Session }
+import ./fixtures { booked, booking, march_8, person, seat, session }
 
 const ana = 0
 const blas = 1
@@ -8,9 +7,9 @@ const blas = 1
 // Each booth is for one, and Ana is booked for the first session's Spanish. Starting from `teams`,
 // it returns who sits in each once the simple moves have been tried, with no random steps.
 fn after_simple_moves(sessions: [Session], people: [Interpreter], teams: [PersonId]) -> Text {
-  entry = booking("Ana", 500, [seat(sessions[0], "es")])
-  held = Map.of_pairs([(PersonId(ana), entry)])
-  day = Draft(sessions, people, 100, held, Commitments(sessions, booked([entry])))
+  conference = Conference { sessions, interpreters: people }
+  commitments = booked(conference, [booking("Ana", 500, [seat(sessions[0], "es")])])
+  day = Draft(conference, march_8(), 100, commitments)
   outcome = best_run(day.without_prices(), teams.map(id => List.filled(1, id)), (edit search) => {
     search.undo_simple_losses()
     search.outcome()

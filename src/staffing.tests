@@ -10,7 +10,8 @@ fn chosen(
   relay_cost: Price = 100,
   held: [Booking] = [],
 ) -> Text {
-  plan = staff(Conference { sessions, interpreters }, relay_cost, booked(held))
+  conference = Conference { sessions, interpreters }
+  plan = staff(conference, relay_cost, booked(conference, held))
   teams = plan.sessions.flat_map(staffed => staffed.teams)
   teams.map(team => team.members.map(member => member.name).join(" ")).join(" | ")
 }
@@ -238,7 +239,7 @@ fn some_relay_cost(seed: Int) -> Price {
 
 fn is_best_possible(conference: Conference, held: [Booking], relay_cost: Price) -> Bool {
   var seatings = List<model.Seating>()
-  for at, staffed in staff(conference, relay_cost, booked(held)).sessions {
+  for at, staffed in staff(conference, relay_cost, booked(conference, held)).sessions {
     for team in staffed.teams {
       seatings.push(model.Seating { session: at, language: team.language, members: team.members })
     }
