@@ -159,9 +159,8 @@ fn losses(lost: [Place], interpreters: [Interpreter], commitments: Commitments) 
 
   people = Map.of(interpreters, person => (name_key(person.name), person))
   lost.map(place => {
-    is_available = people.get(name_key(place.interpreter)) is some(person)
-      and not commitments.has_withdrawn(person, place.seat)
-    Change { kind: if is_available { :released } else { :withdrawn }, place }
+    is_withdrawn = commitments.has_withdrawn(people.get(name_key(place.interpreter)), place.seat)
+    Change { kind: if is_withdrawn { :withdrawn } else { :released }, place }
   })
 }
 

@@ -157,9 +157,12 @@ pub spec fn misses_both_times(person: Interpreter, seat: Seat, commitments: Comm
   }
 }
 
-pub fn Commitments.has_withdrawn(self, holder: Interpreter, seat: Seat) -> Bool {
-  claim result == misses_both_times(holder, seat, self)
+// They've left, or can make neither of the seat's times. `listed` is the seat's holder among the
+// conference's interpreters, and none if they're no longer there.
+pub fn Commitments.has_withdrawn(self, listed: read Interpreter?, seat: Seat) -> Bool {
+  claim result == if listed is some(person) { misses_both_times(person, seat, self) } else { true }
 
+  holder = listed else return true
   now = @follow(seat)
   prove is_current_time(now.when, seat, @sessions, @booked)
   prove if misses_both_times(holder, seat, self) {

@@ -1,4 +1,4 @@
-import ./fixtures { booked, booking, period, seat, session }
+import ./fixtures { booked, booking, period, person, seat, session }
 
 fn booked_seat() -> Seat { seat(session("10:00-12:00", "en", "es"), "es") }
 
@@ -63,4 +63,14 @@ test "only a seat with the session's exact name and time keeps others out" {
     Seat { ..seat(later, "es"), when: period("2027-03-08 10:15-12:16") },
   )
   expect followed([later], [other]).when == later.when
+}
+
+test "someone has withdrawn from a seat if they've left, or are away for it" {
+  hearing = session("10:00-12:00", "en", "es")
+  commitments = booked(Conference { sessions: [hearing], interpreters: [] }, [])
+  free = person("Ana", "en", "es")
+  away = Interpreter { ..free, away: [hearing.when] }
+  expect commitments.has_withdrawn(none, booked_seat())
+  expect commitments.has_withdrawn(away, booked_seat())
+  expect not commitments.has_withdrawn(free, booked_seat())
 }
