@@ -1,9 +1,9 @@
 // One day's teams while they're being chosen. It's a compact copy of the day, with numbers in place
 // of names, that's quick to change and to score.
 import time
-import ./bookings { Seat, SeatKey }
+import ./bookings { Booking, Seat, SeatKey }
 import ./commitments { Commitments }
-import ./conference { Conference, Interpreter, Language, Price, Session }
+import ./conference { Booth, Conference, Interpreter, Language, Price, Session }
 import ./period { Period }
 
 pub type PersonId = Size  // A position in the list of interpreters.
@@ -32,7 +32,7 @@ fn Score.add(edit self, other: Score) {
 }
 
 pub type DraftBooth {
-  pub readonly people: Int,
+  pub readonly headcount: Int,              // How many people it needs.
   pub readonly candidates: List<PersonId>,  // They list the language, and aren't away.
   pub readonly booked: List<PersonId>,      // The candidates, once for each seat booked here.
   pub readonly team: List<PersonId> = [],
@@ -79,12 +79,44 @@ pub fn Draft.new(
   sessions = conference.sessions.filter(session => session.when.date == date)
   interpreters = conference.interpreters
   held = commitments.held_on(date)
+  languages = languages_of(sessions)
+  holders = holders_by_seat(held, commitments)
+
+  var booths = List<DraftBooth>(), rooms = List<Room>()
+  for room, session in sessions {
+    first_booth = booths.size
+    for booth in session.booths {
+      booths.push(DraftBooth(booth, session, room, interpreters, holders, languages))
+    }
+
+    spoken = ids_of(session.spoken, languages)
+    rooms.push(Room { spoken, first_booth, end_booth: booths.size })
+  }
+
+  people = List.filled_by(interpreters.size, id => {
+    Person(interpreters[id], held.get(id), commitments, languages)
+  })
+
+  lost_seats = booths.sum(booth => booth.booked.size)
+  Draft { booths, people, rooms, relay_cents: relay_cost.units, lost_seats }
+}
+
+// The languages that play a part in the day. A LanguageId is a position in this list.
+fn languages_of(sessions: [Session]) -> List<Language> {
   var languages = List<Language>()
   for session in sessions {
     for language in session.spoken { languages.push_unique(language) }
     for booth in session.booths { languages.push_unique(booth.language) }
   }
 
+  languages
+}
+
+// Who is booked for each seat, at the time that it has now.
+fn holders_by_seat(
+  held: Map<PersonId, Booking>,
+  commitments: Commitments,
+) -> Map<SeatKey, List<PersonId>> {
   var holders = Map<SeatKey, List<PersonId>>()
   for id, entry in held {
     for seat in entry.seats {
@@ -92,48 +124,49 @@ pub fn Draft.new(
     }
   }
 
-  var booths = List<DraftBooth>(), rooms = List<Room>()
-  for room, session in sessions {
-    first_booth = booths.size
-    for booth in session.booths {
-      var candidates = List<PersonId>()
-      for id, person in interpreters {
-        if person.can_work(booth.language, session.when) { candidates.push(id) }
-      }
+  holders
+}
 
-      held_by = holders.get(Seat.of(session, booth.language).key()) else []
-      booths.push(DraftBooth {
-        people: booth.people,
-        booked: held_by.filter(id => candidates.has(id)),
-        candidates,
-        when: session.when,
-        room,
-        language: languages.find(booth.language) else panic("every booth's language was listed"),
-        understood_by: List.filled(languages.size, 0),
-        follows_floor: interpreters.map(person => {
-          session.spoken.any(source => source != booth.language and person.understands.has(source))
-        }),
-      })
-    }
-
-    rooms.push(Room {
-      spoken: ids_of(session.spoken, languages),
-      first_booth,
-      end_booth: booths.size,
-    })
+fn DraftBooth.new(
+  booth: Booth,
+  session: Session,
+  room: Size,
+  interpreters: [Interpreter],
+  holders: Map<SeatKey, List<PersonId>>,
+  languages: [Language],
+) -> DraftBooth {
+  var candidates = List<PersonId>()
+  for id, person in interpreters {
+    if person.can_work(booth.language, session.when) { candidates.push(id) }
   }
 
-  people = List.filled_by(interpreters.size, id => {
-    person = interpreters[id]
-    is_owed = held.get(id) is some(entry) and not commitments.has_lapsed(entry, person)
-    Person {
-      fee_cents: if is_owed { 0 } else { person.day_fee.units },
-      understands: ids_of(person.understands, languages),
-    }
-  })
+  held_by = holders.get(Seat.of(session, booth.language).key()) else []
+  DraftBooth {
+    headcount: booth.people,
+    booked: held_by.filter(id => candidates.has(id)),
+    candidates,
+    when: session.when,
+    room,
+    language: languages.find(booth.language) else panic("every booth's language was listed"),
+    understood_by: List.filled(languages.size, 0),
+    follows_floor: interpreters.map(person => {
+      session.spoken.any(source => source != booth.language and person.understands.has(source))
+    }),
+  }
+}
 
-  lost_seats = booths.sum(booth => booth.booked.size)
-  Draft { booths, people, rooms, relay_cents: relay_cost.units, lost_seats }
+// `booking` is the one that they hold for the day, if any.
+fn Person.new(
+  person: Interpreter,
+  booking: read Booking?,
+  commitments: Commitments,
+  languages: [Language],
+) -> Person {
+  is_owed = booking is some(entry) and not commitments.has_lapsed(entry, person)
+  Person {
+    fee_cents: if is_owed { 0 } else { person.day_fee.units },
+    understands: ids_of(person.understands, languages),
+  }
 }
 
 // The same day, where fees and relay count for nothing. Nobody may be seated yet.
@@ -303,7 +336,7 @@ fn DraftBooth.understands(self, language: LanguageId) -> Bool { @understood_by[l
 // There can be more than one, since the seats of several sessions may have followed to this one.
 fn DraftBooth.seats_kept_by(self, person: PersonId) -> Int { @booked.count(id => id == person) }
 
-pub fn DraftBooth.vacancies(self) -> Int { @people - @team.size }
+pub fn DraftBooth.vacancies(self) -> Int { @headcount - @team.size }
 
 // Those who are booked here, but aren't in the team.
 pub fn DraftBooth.displaced(self) -> List<PersonId> { @booked.filter(id => not @team.has(id)) }

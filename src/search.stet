@@ -61,7 +61,7 @@ pub fn choose_teams(draft: Draft) -> List<List<PersonId>> {
 fn best_run(draft: Draft, teams: [List<PersonId>], run: fn(edit Search) -> Outcome) -> Outcome {
   var fillable = List<BoothId>()
   for id, booth in draft.booths {
-    if booth.candidates.size >= booth.people { fillable.push(id) }
+    if booth.candidates.size >= booth.headcount { fillable.push(id) }
   }
 
   outcomes = parallel.filled_by(runs, seed => {
