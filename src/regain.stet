@@ -8,11 +8,7 @@ fn Search.regain_seats(edit self) -> Outcome {
   @undo_simple_losses()
   var current = @draft.score(), booths = @booths_to_improve(), steps_since_gain = 0
   while steps_since_gain < patience_per_booth * booths.size {
-    @changes.clear()
-    @disturb(@pick(booths))
-    @repair()
-
-    score = @draft.score()
+    score = @take_step(booths)
     steps_since_gain = if score < current { 0 } else { steps_since_gain + 1 }
     if score <= current { (current, booths) = (score, @booths_to_improve()) } else { @undo() }
   }
@@ -42,15 +38,15 @@ fn Search.undo_simple_losses(edit self) {
 // Returns whether it found better teams, and otherwise leaves them as they were.
 fn Search.win_back(edit self, person: PersonId, booth: BoothId) -> Bool {
   before = @draft.score()
-  @changes.clear()
+  @edits.clear()
   if @draft.booths[booth].team.is_empty() {
-    @move(person, booth)
+    _ = @move(person, booth)
     return @keep_if_better(before)
   }
 
   for other in @draft.booths[booth].newcomers() {
     @unseat(other, booth)
-    @move(person, booth)
+    _ = @move(person, booth)
     if @keep_if_better(before) { return true }
 
     // They may need a relay, or leave a pair uncovered, unless another newcomer is replaced too.
@@ -59,7 +55,7 @@ fn Search.win_back(edit self, person: PersonId, booth: BoothId) -> Bool {
       for third in @draft.booths[beside].newcomers().filter(id => id != other) {
         @unseat(third, beside)
         @unseat(other, booth)
-        @move(person, booth)
+        _ = @move(person, booth)
         if @keep_if_better(before) { return true }
       }
     }
@@ -79,12 +75,6 @@ fn Search.keep_if_better(edit self, before: Score) -> Bool {
   is_better = @draft.score() < before
   if not is_better { @undo() }
   is_better
-}
-
-// Seats the person in a booth that has a vacancy, and takes them out of any that clash with it.
-fn Search.move(edit self, person: PersonId, booth: BoothId) {
-  while @draft.clash(person, booth) is some(other) { @unseat(person, other) }
-  @seat(person, booth)
 }
 
 // Two people trade their seats in `start`, and just the others that would then clash. A seat that

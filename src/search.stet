@@ -20,9 +20,10 @@ const retries_per_step = 8
 
 data Outcome { score: Score, teams: List<List<PersonId>> }
 
-type Change = seated(PersonId, BoothId) | unseated(PersonId, BoothId)
+// One change to the draft, which is kept so that it can be undone.
+type Edit = seated(PersonId, BoothId) | unseated(PersonId, BoothId)
 
-fn Change.booth(self) -> BoothId {
+fn Edit.booth(self) -> BoothId {
   match self {
     :seated(_, booth) | :unseated(_, booth) => booth
   }
@@ -31,8 +32,8 @@ fn Change.booth(self) -> BoothId {
 type Search {
   draft: Draft,
   rng: Rng,
-  fillable: List<BoothId>,     // The booths with enough candidates. The others stay empty.
-  changes: List<Change> = [],  // What this step has done so far.
+  fillable: List<BoothId>,  // The booths with enough candidates. The others stay empty.
+  edits: List<Edit> = [],   // What this step has done so far.
 }
 
 // Returns a team for each booth, which is full or empty. The seeds are fixed, so the same input
@@ -86,7 +87,7 @@ fn Search.seat_booked_people(edit self) {
     }
   }
 
-  if not @changes.is_empty() { @repair() }
+  if not @edits.is_empty() { @repair() }
 }
 
 // Each step begins at one of `starts`, and may spread from there.
@@ -94,11 +95,7 @@ fn Search.climb(edit self, starts: [BoothId]) -> Outcome {
   var best = @outcome(), current = best.score, history = List.filled(history_size, current)
   var step = 0, last_gain = 0
   while step - last_gain < patience_per_booth * starts.size {
-    @changes.clear()
-    @disturb(@pick(starts))
-    @repair()
-
-    score = @draft.score()
+    score = @take_step(starts)
     slot = step % history_size
     if score <= current or score < history[slot] { current = score } else { @undo() }
     history[slot] = min(history[slot], current)
@@ -115,6 +112,15 @@ fn Search.climb(edit self, starts: [BoothId]) -> Outcome {
 
 fn Search.outcome(edit self) -> Outcome {
   Outcome { score: @draft.score(), teams: @draft.booths.map(booth => booth.team) }
+}
+
+// Disturbs a few seats, beginning in one of `starts`, and repairs the damage. Returns the new
+// score, and the caller then keeps the step or calls `undo`.
+fn Search.take_step(edit self, starts: [BoothId]) -> Score {
+  @edits.clear()
+  @disturb(@pick(starts))
+  @repair()
+  @draft.score()
 }
 
 // Makes one or more random changes, each near the one before it.
@@ -142,6 +148,12 @@ fn Search.force_someone_into(edit self, booth: BoothId) -> BoothId? {
   displaced = @draft.booths[booth].displaced()
   is_return = not displaced.is_empty() and @rng.chance(0.5)
   person = if is_return { @pick(displaced) } else { @pick_candidate(booth) }
+  @move(person, booth)
+}
+
+// Seats the person, after taking them out of any booths that clash, and dismissing someone if this
+// one is full. Returns a booth that they had to leave.
+fn Search.move(edit self, person: PersonId, booth: BoothId) -> BoothId? {
   var robbed: BoothId? = none
   while @draft.clash(person, booth) is some(other) {
     @unseat(person, other)
@@ -192,7 +204,7 @@ fn Search.booths_to_fill(edit self) -> List<BoothId> {
 
   var retries = 0
   unfilled.retain(booth => {
-    if @changes.any(change => change.booth() == booth) { return true }
+    if @edits.any(done => done.booth() == booth) { return true }
     retries += 1
     retries <= retries_per_step
   })
@@ -235,17 +247,17 @@ fn Search.empty(edit self, booth: BoothId) {
 
 fn Search.seat(edit self, person: PersonId, booth: BoothId) {
   @draft.seat(person, booth)
-  @changes.push(:seated(person, booth))
+  @edits.push(:seated(person, booth))
 }
 
 fn Search.unseat(edit self, person: PersonId, booth: BoothId) {
   @draft.unseat(person, booth)
-  @changes.push(:unseated(person, booth))
+  @edits.push(:unseated(person, booth))
 }
 
 fn Search.undo(edit self) {
-  while @changes.pop() is some(change) {
-    match change {
+  while @edits.pop() is some(done) {
+    match done {
       :seated(person, booth) => @draft.unseat(person, booth)
       :unseated(person, booth) => @draft.seat(person, booth)
     }
