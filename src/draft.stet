@@ -21,8 +21,6 @@ pub data Score {
 
 pub Score is Ordered
 
-pub fn Score.without_prices(self) -> Score { Score { ..self, cents: 0, relays: 0 } }
-
 fn Score.add(edit self, other: Score) {
   @empty_booths += other.empty_booths
   @uncovered_pairs += other.uncovered_pairs
@@ -36,8 +34,6 @@ pub type DraftBooth {
   pub readonly candidates: List<PersonId>,  // They list the language, and aren't away.
   pub readonly booked: List<PersonId>,      // The candidates, once for each seat booked here.
   pub readonly team: List<PersonId> = [],
-  // The candidates in groups that are alike. Only a draft without prices has them.
-  pub readonly kinds: List<List<PersonId>> = [],
   when: Period,
   room: Size,
   language: LanguageId,
@@ -65,7 +61,6 @@ pub type Draft {
   rooms: List<Room>,
   relay_cents: i128,
   fees_cents: i128 = 0,
-  pub readonly has_prices: Bool = true,
   lost_seats: Int,
 }
 
@@ -169,15 +164,8 @@ fn Person.new(
   }
 }
 
-// The same day, where fees and relay count for nothing. Nobody may be seated yet.
-pub fn Draft.without_prices(self) -> Draft {
-  people = @people.map(person => Person { ..person, fee_cents: 0 })
-  booths = @booths.map(booth => DraftBooth { ..booth, kinds: @group_candidates(booth) })
-  Draft { ..self, booths, people, has_prices: false }
-}
-
 // Groups a booth's candidates by which of the session's languages they understand.
-fn Draft.group_candidates(self, booth: DraftBooth) -> List<List<PersonId>> {
+pub fn Draft.group_candidates(self, booth: DraftBooth) -> List<List<PersonId>> {
   room = @rooms[booth.room]
   heard = room.spoken + @booths[room.first_booth..room.end_booth].map(other => other.language)
   booth.candidates.group_by(id => heard.filter(one => @people[id].understands.has(one))).values()
@@ -208,7 +196,7 @@ pub fn Draft.seat(edit self, person: PersonId, booth: BoothId) {
   @lost_seats -= @booths[booth].seats_kept_by(person)
   @people[person].booths.push(booth)
   @booths[booth].team.push(person)
-  for language in @people[person].understands { @booths[booth].understood_by[language] += 1 }
+  @add_languages(person, booth, 1)
   @rooms[@booths[booth].room].score = none
 }
 
@@ -217,8 +205,13 @@ pub fn Draft.unseat(edit self, person: PersonId, booth: BoothId) {
   @fees_cents -= @extra_fee_cents(person)
   @lost_seats += @booths[booth].seats_kept_by(person)
   @booths[booth].team.retain(other => other != person)
-  for language in @people[person].understands { @booths[booth].understood_by[language] -= 1 }
+  @add_languages(person, booth, -1)
   @rooms[@booths[booth].room].score = none
+}
+
+// Adds `count` to the booth's tally of each language that the person understands.
+fn Draft.add_languages(edit self, person: PersonId, booth: BoothId, count: Int) {
+  for language in @people[person].understands { @booths[booth].understood_by[language] += count }
 }
 
 pub fn Draft.score(edit self) -> Score {
@@ -233,16 +226,11 @@ pub fn Draft.score(edit self) -> Score {
 }
 
 // Ranks the people who could join a booth, by that session's score with them, any new fee and any
-// booking that it would keep. Without prices, the booked seats that they'd leave stranded count
-// too.
+// booking that it would keep.
 pub fn Draft.score_with(edit self, person: PersonId, booth: BoothId) -> Score {
-  for language in @people[person].understands { @booths[booth].understood_by[language] += 1 }
+  @add_languages(person, booth, 1)
   var score = @score_paths(@rooms[@booths[booth].room])
-  if not @has_prices {
-    score.lost_seats += @count_stranded(@rooms[@booths[booth].room])
-  }
-
-  for language in @people[person].understands { @booths[booth].understood_by[language] -= 1 }
+  @add_languages(person, booth, -1)
 
   if @needs_relay(person, booth) { score.add(@score_relays(1)) }
   score.lost_seats -= @booths[booth].seats_kept_by(person)
@@ -292,9 +280,7 @@ fn Draft.score_paths(self, room: Room) -> Score {
   Score { ..@score_relays(relayed_pairs), uncovered_pairs }
 }
 
-fn Draft.score_relays(self, relays: Int) -> Score {
-  if @has_prices { Score { cents: @relay_cents * relays, relays } } else { Score {} }
-}
+fn Draft.score_relays(self, relays: Int) -> Score { Score { cents: @relay_cents * relays, relays } }
 
 // Whether the person could follow anything in that booth, from the floor or by relay.
 pub fn Draft.has_work(self, person: PersonId, booth: BoothId) -> Bool {
@@ -305,6 +291,14 @@ pub fn Draft.has_work(self, person: PersonId, booth: BoothId) -> Bool {
       and @people[person].understands.has(pivot.language)
       and room.spoken.any(source => source != target.language and pivot.understands(source))
   })
+}
+
+// How many of the session's booked seats would still be stranded if the person joined this booth.
+pub fn Draft.count_stranded_with(edit self, person: PersonId, booth: BoothId) -> Int {
+  @add_languages(person, booth, 1)
+  seats = @count_stranded(@rooms[@booths[booth].room])
+  @add_languages(person, booth, -1)
+  seats
 }
 
 // The booked seats that will be lost, unless someone is hired who gives their holders a relay.

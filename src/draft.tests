@@ -1,10 +1,4 @@
-import ./bookings { Booking }
-import ./fixtures { booked, booking, march_8, person, seat, session }
-
-fn draft_of(sessions: [Session], interpreters: [Interpreter], held: [Booking] = []) -> Draft {
-  conference = Conference { sessions, interpreters }
-  Draft(conference, march_8(), 100, booked(conference, held))
-}
+import ./fixtures { booking, draft_of, person, seat, session }
 
 // Booths 0 and 1 are the morning's Spanish and French, 2 overlaps them, and 3 comes after them.
 fn empty_day() -> Draft {
@@ -62,13 +56,6 @@ test "nobody scores better than the ideal person, and asking changes nothing" {
   expect draft.score() == before
 }
 
-test "without prices, fees and relay count for nothing" {
-  var draft = empty_day().without_prices()
-  draft.seat(ana, 0)
-  draft.seat(blaise, 1)
-  expect draft.score() == Score { empty_booths: 2, uncovered_pairs: 2 }
-}
-
 test "a booked seat is lost until its holder sits in it, and an owed day costs nothing more" {
   morning = session("09:00-13:00", "en", "es fr", 1)
   owed = booking("Ana", 900, [seat(morning, "fr")])
@@ -79,24 +66,4 @@ test "a booked seat is lost until its holder sits in it, and an owed day costs n
   draft.unseat(ana, 0)
   draft.seat(ana, 1)
   expect draft.score() == Score { empty_booths: 1, uncovered_pairs: 1 }
-}
-
-test "without prices, a hire who gives a booked person a relay comes before one who doesn't" {
-  hearing = session("09:00-13:00", "pl", "es en")
-  people = [
-    person("Ana", "en", "es"),
-    person("Inés", "pl", "es"),
-    person("Emily", "es", "en"),
-    person("Tom", "es ja", "en"),
-    person("Marta", "pl", "en"),
-  ]
-  entry = booking("Ana", 500, [seat(hearing, "es")])
-  var draft = draft_of([hearing], people, [entry]).without_prices()
-  draft.seat(ana, 0)
-  draft.seat(1, 0)
-  expect draft.score_with(2, 1) == Score { lost_seats: 1 }
-  expect draft.score_with(4, 1) == Score {}
-
-  // Japanese plays no part in the session, so Tom is like Emily.
-  expect draft.booths[1].kinds.map(kind => kind.size) == [2, 1]
 }

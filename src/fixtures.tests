@@ -3,6 +3,7 @@ import time
 import ./bookings { Booking, Bookings, Seat }
 import ./commitments { Commitments }
 import ./conference { Booth, Conference, Headcount, Interpreter, Language, Price, Session }
+import ./draft { Draft }
 import ./period { Period }
 import ./routes { Team }
 
@@ -20,7 +21,7 @@ pub fn team(code: Str, take members: List<Interpreter>) -> Team {
   Team { language: language(code), members }
 }
 
-pub fn march_8() -> time.Date { period("2027-03-08").date }
+fn march_8() -> time.Date { period("2027-03-08").date }
 
 // A session on 8 March 2027, whose booths are all of one size.
 pub fn session(times: Str, spoken: Str, booths: Str, people: Headcount = 2) -> Session {
@@ -42,4 +43,10 @@ pub fn booking(name: Str, fee: Price, take seats: List<Seat>) -> Booking {
 pub fn booked(conference: Conference, take entries: List<Booking>) -> Commitments {
   held = Bookings.of(entries) catch e { panic("{e.message}") }
   Commitments(conference, held)
+}
+
+// An empty draft of 8 March 2027, where a relay costs 100.
+pub fn draft_of(sessions: [Session], interpreters: [Interpreter], held: [Booking] = []) -> Draft {
+  conference = Conference { sessions, interpreters }
+  Draft(conference, march_8(), 100, booked(conference, held))
 }

@@ -1,4 +1,4 @@
-// Wins back booked seats that the climb has lost. Its draft has no prices, so only the gaps and the
+// Wins back booked seats that the climb has lost. It runs `WithoutPrices`, so only the gaps and the
 // lost seats count.
 part of search
 
@@ -6,7 +6,7 @@ part of search
 // each one that's no worse. So the newcomers drift, however dear, until they suit a booked person.
 fn Search.regain_seats(edit self) -> Outcome {
   @undo_simple_losses()
-  var current = @draft.score(), booths = @booths_to_improve(), steps_since_gain = 0
+  var current = @score(), booths = @booths_to_improve(), steps_since_gain = 0
   while steps_since_gain < patience_per_booth * booths.size {
     score = @take_step(booths)
     steps_since_gain = if score < current { 0 } else { steps_since_gain + 1 }
@@ -37,7 +37,7 @@ fn Search.undo_simple_losses(edit self) {
 
 // Returns whether it found better teams, and otherwise leaves them as they were.
 fn Search.win_back(edit self, person: PersonId, booth: BoothId) -> Bool {
-  before = @draft.score()
+  before = @score()
   @edits.clear()
   if @draft.booths[booth].team.is_empty() {
     _ = @move(person, booth)
@@ -72,7 +72,7 @@ fn Search.win_back(edit self, person: PersonId, booth: BoothId) -> Bool {
 
 fn Search.keep_if_better(edit self, before: Score) -> Bool {
   @repair()
-  is_better = @draft.score() < before
+  is_better = @score() < before
   if not is_better { @undo() }
   is_better
 }

@@ -7,6 +7,7 @@ part regain
 import parallel
 import random { Rng }
 import ./draft { BoothId, Draft, PersonId, Score }
+import ./strategy { Strategy, WithPrices, WithoutPrices, pick }
 
 // On generated days of 6 to 120 booths, ten times the history and four times the patience saved
 // under 1% of the cost.
@@ -29,7 +30,8 @@ fn Edit.booth(self) -> BoothId {
   }
 }
 
-type Search {
+type Search<S: Strategy> {
+  strategy: S,
   draft: Draft,
   rng: Rng,
   fillable: List<BoothId>,  // The booths with enough candidates. The others stay empty.
@@ -39,7 +41,7 @@ type Search {
 // Returns a team for each booth, which is full or empty. The seeds are fixed, so the same input
 // always gives the same teams.
 pub fn choose_teams(draft: Draft) -> List<List<PersonId>> {
-  var best = best_run(draft, [], (edit search) => {
+  var best = best_run(WithPrices {}, draft, [], (edit search) => {
     search.seat_booked_people()
     search.climb(search.fillable)
   })
@@ -47,9 +49,10 @@ pub fn choose_teams(draft: Draft) -> List<List<PersonId>> {
   // Prices steer the climb away from dear people, even those who would save a booked seat. So teams
   // that lose a seat only stand once a search without prices has failed to do better.
   while best.score.lost_seats > 0 {
-    regained = best_run(draft.without_prices(), best.teams, (edit search) => search.regain_seats())
-    if regained.score >= best.score.without_prices() { break }
-    best = best_run(draft, regained.teams, (edit search) => {
+    unpriced = WithoutPrices(draft)
+    regained = best_run(unpriced, draft, best.teams, (edit search) => search.regain_seats())
+    if regained.score >= unpriced.weigh(best.score) { break }
+    best = best_run(WithPrices {}, draft, regained.teams, (edit search) => {
       // A booth that's just as it was booked has nothing to save.
       search.climb(search.fillable.filter(booth => not search.draft.booths[booth].is_as_booked()))
     })
@@ -59,14 +62,19 @@ pub fn choose_teams(draft: Draft) -> List<List<PersonId>> {
 }
 
 // Each run has its own seed, and starts with `teams` seated in the empty draft.
-fn best_run(draft: Draft, teams: [List<PersonId>], run: fn(edit Search) -> Outcome) -> Outcome {
+fn best_run<S: Strategy + Copy>(
+  strategy: S,
+  draft: Draft,
+  teams: [List<PersonId>],
+  run: fn(edit Search<S>) -> Outcome,
+) -> Outcome {
   var fillable = List<BoothId>()
   for id, booth in draft.booths {
     if booth.candidates.size >= booth.headcount { fillable.push(id) }
   }
 
   outcomes = parallel.filled_by(runs, seed => {
-    var search = Search { draft, rng: random.new(seed), fillable }
+    var search = Search { strategy, draft, rng: random.new(seed), fillable }
     for booth, team in teams {
       for person in team { search.draft.seat(person, booth) }
     }
@@ -110,8 +118,10 @@ fn Search.climb(edit self, starts: [BoothId]) -> Outcome {
   best
 }
 
+fn Search.score(edit self) -> Score { @strategy.weigh(@draft.score()) }
+
 fn Search.outcome(edit self) -> Outcome {
-  Outcome { score: @draft.score(), teams: @draft.booths.map(booth => booth.team) }
+  Outcome { score: @score(), teams: @draft.booths.map(booth => booth.team) }
 }
 
 // Disturbs a few seats, beginning in one of `starts`, and repairs the damage. Returns the new
@@ -120,7 +130,7 @@ fn Search.take_step(edit self, starts: [BoothId]) -> Score {
   @edits.clear()
   @disturb(@pick(starts))
   @repair()
-  @draft.score()
+  @score()
 }
 
 // Makes one or more random changes, each near the one before it.
@@ -147,7 +157,12 @@ fn Search.disturb(edit self, start: BoothId) {
 fn Search.force_someone_into(edit self, booth: BoothId) -> BoothId? {
   displaced = @draft.booths[booth].displaced()
   is_return = not displaced.is_empty() and @rng.chance(0.5)
-  person = if is_return { @pick(displaced) } else { @pick_candidate(booth) }
+  person = if is_return {
+    @pick(displaced)
+  } else {
+    @strategy.draw_candidate(@draft, booth, edit @rng)
+  }
+
   @move(person, booth)
 }
 
@@ -163,14 +178,6 @@ fn Search.move(edit self, person: PersonId, booth: BoothId) -> BoothId? {
   if @draft.booths[booth].vacancies() == 0 { @dismiss_one(booth) }
   @seat(person, booth)
   robbed
-}
-
-// Without prices, people who understand the same languages are alike. So each kind then gets an
-// equal chance, and a rare one isn't lost in a long list.
-fn Search.pick_candidate(edit self, booth: BoothId) -> PersonId {
-  if @draft.has_prices { return @pick(@draft.booths[booth].candidates) }
-  kind = @rng.below(@draft.booths[booth].kinds.size)
-  @pick(@draft.booths[booth].kinds[kind])
 }
 
 // A fee is only saved once all of a person's seats are given up, so half the time they all are.
@@ -226,20 +233,21 @@ fn Search.fill(edit self, booth: BoothId) {
 
 fn Search.find_best(edit self, free: [PersonId], booth: BoothId) -> Size {
   ideal = @draft.score_with_ideal_person(booth)
-  var best = 0, best_score = @draft.score_with(free[0], booth)
+  var best = 0, best_score = @strategy.rank(edit @draft, free[0], booth)
   for at in 1..free.size {
     // Unless they're booked here, most people's fees rule them out, whatever they understand.
-    at_best = Score { ..ideal, cents: ideal.cents + @draft.extra_fee_cents(free[at]) }
+    at_best =
+      @strategy.weigh(Score { ..ideal, cents: ideal.cents + @draft.extra_fee_cents(free[at]) })
     if at_best >= best_score and not @draft.booths[booth].booked.has(free[at]) { continue }
 
-    score = @draft.score_with(free[at], booth)
+    score = @strategy.rank(edit @draft, free[at], booth)
     if score < best_score { (best, best_score) = (at, score) }
   }
 
   best
 }
 
-fn Search.pick(edit self, ids: [Size]) -> Size { ids[@rng.below(ids.size)] }
+fn Search.pick(edit self, ids: [Size]) -> Size { pick(ids, edit @rng) }
 
 fn Search.empty(edit self, booth: BoothId) {
   while @draft.booths[booth].team.last() is some(person) { @unseat(person, booth) }

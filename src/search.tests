@@ -1,5 +1,5 @@
-import ./conference { Conference, Interpreter, Session }
-import ./fixtures { booked, booking, march_8, person, seat, session }
+import ./conference { Interpreter, Session }
+import ./fixtures { booking, draft_of, person, seat, session }
 
 const ana = 0
 const blas = 1
@@ -7,10 +7,9 @@ const blas = 1
 // Each booth is for one, and Ana is booked for the first session's Spanish. Starting from `teams`,
 // it returns who sits in each once the simple moves have been tried, with no random steps.
 fn after_simple_moves(sessions: [Session], people: [Interpreter], teams: [PersonId]) -> Text {
-  conference = Conference { sessions, interpreters: people }
-  commitments = booked(conference, [booking("Ana", 500, [seat(sessions[0], "es")])])
-  day = Draft(conference, march_8(), 100, commitments)
-  outcome = best_run(day.without_prices(), teams.map(id => List.filled(1, id)), (edit search) => {
+  day = draft_of(sessions, people, [booking("Ana", 500, [seat(sessions[0], "es")])])
+  seated = teams.map(id => List.filled(1, id))
+  outcome = best_run(WithoutPrices(day), day, seated, (edit search) => {
     search.undo_simple_losses()
     search.outcome()
   })
