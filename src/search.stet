@@ -1,18 +1,20 @@
-// Chooses the teams for one day, by late acceptance hill climbing. Each step disturbs a few seats
-// and repairs the damage. It's kept if the score is no worse than it is now, or than it was some
-// steps ago, which lets the search back out of a dead end. Scores are only ever compared, so gaps
-// and euros need no common scale.
-part regain
+// Chooses the teams for one day, with two searches. climb.stet looks for the best teams, and if
+// those lose a booked seat, regain.stet tries to win it back. strategy.stet says how the two judge
+// teams and choose people.
+//
+// This file runs them, and has the step that both take: it disturbs a few seats and repairs the
+// damage. Scores are only ever compared, so gaps and euros need no common scale. Plans depend on
+// the order of the random draws, so adding or moving a draw changes them.
+part climb, regain
 
 import parallel
 import random { Rng }
 import ./draft { BoothId, Draft, PersonId, Score }
 import ./strategy { Strategy, WithPrices, WithoutPrices, pick }
 
-// On generated days of 6 to 120 booths, ten times the history and four times the patience saved
-// under 1% of the cost.
+// On generated days of 6 to 120 booths, four times the patience and ten times the climb's history
+// saved under 1% of the cost.
 const runs = 4
-const history_size = 500
 const patience_per_booth = 1000  // A run ends after this many steps per booth with no new best.
 
 // A booth that's been left empty can seldom be filled a step later, so a step tries only this many
@@ -83,39 +85,6 @@ fn best_run<S: Strategy + Copy>(
   })
 
   outcomes.min_by(outcome => outcome.score) else panic("there's at least one run")
-}
-
-// The search starts from the bookings, so it ends with them unless it finds something better.
-fn Search.seat_booked_people(edit self) {
-  for booth in copy @fillable {
-    for person in copy @draft.booths[booth].booked {
-      if @draft.booths[booth].vacancies() > 0 and @draft.clash(person, booth) is none {
-        @seat(person, booth)
-      }
-    }
-  }
-
-  if not @edits.is_empty() { @repair() }
-}
-
-// Each step begins at one of `starts`, and may spread from there.
-fn Search.climb(edit self, starts: [BoothId]) -> Outcome {
-  var best = @outcome(), current = best.score, history = List.filled(history_size, current)
-  var step = 0, last_gain = 0
-  while step - last_gain < patience_per_booth * starts.size {
-    score = @take_step(starts)
-    slot = step % history_size
-    if score <= current or score < history[slot] { current = score } else { @undo() }
-    history[slot] = min(history[slot], current)
-    if current < best.score {
-      best = @outcome()
-      last_gain = step
-    }
-
-    step += 1
-  }
-
-  best
 }
 
 fn Search.score(edit self) -> Score { @strategy.weigh(@draft.score()) }
