@@ -33,6 +33,16 @@ pub fn session(times: Str, spoken: Str, booths: Str, people: Headcount = 2) -> S
   }
 }
 
+pub fn named_session(
+  name: Str,
+  times: Str,
+  spoken: Str,
+  booths: Str,
+  people: Headcount = 2,
+) -> Session {
+  Session { ..session(times, spoken, booths, people), name }
+}
+
 pub fn seat(meeting: Session, booth: Str) -> Seat { Seat.of(meeting, language(booth)) }
 
 // A booking for 8 March 2027.

@@ -1,12 +1,35 @@
 // These tests run the real main on a simulated machine.
 import json
-import server/scenarios { CommandResult, check_all_or_nothing, read_file, run_command, write_file }
+import server/scenarios { CommandResult, read_file, run_command, write_file }
+import ./conference { Conference, Interpreter, Session }
+import ./fixtures { booking, named_session, seat }
 
-const hearing: Str = embed "../examples/hearing.json"
-const hearing_plan: Str = embed "../examples/hearing.txt"
+pub const hearing: Str = embed "../examples/hearing.json"
+pub const hearing_plan: Str = embed "../examples/hearing.txt"
 
-fn with_tool(scene: fn()) {
+pub fn with_tool(scene: fn()) {
   scenarios.run(main, autostart: false, files: [("hearing.json", hearing)], scene)
+}
+
+pub fn saved_bookings() -> Text { read_file("booked.json") else panic("nothing was saved") }
+
+// The team of the example, as someone might book it by hand.
+pub fn hearing_bookings() -> Text {
+  witness = named_session("Witness hearing", "09:30-13:00", "es en pl", "es en")
+  bookings.write([
+    booking("Tom", 620, [seat(witness, "en")]),
+    booking("Emily", 600, [seat(witness, "en")]),
+    booking("Inés", 700, [seat(witness, "es")]),
+    booking("Mateo", 550, [seat(witness, "es")]),
+  ])
+}
+
+pub fn run_on(
+  sessions: [Session],
+  interpreters: [Interpreter],
+  options: Str = "",
+) -> CommandResult {
+  run_command("{options} -", input: json.encode(Conference { sessions, interpreters }))
 }
 
 test "a plan is printed from a file or from standard input" with scenarios {
@@ -68,78 +91,6 @@ test "names can't send control characters to the terminal" with scenarios {
   })
 }
 
-test "bad input prints no plan, and exits with 2" with scenarios {
-  with_tool(() => {
-    expect run_command("x")
-      == CommandResult { exit_code: 2, stderr: "booths: \"x\": no such file or folder\n" }
-    expect run_command("-", input: hearing.replace("Emily", "Tom"))
-      == CommandResult { exit_code: 2, stderr: "booths: two interpreters are named Tom\n" }
-    expect run_command("--relay-cost -1 hearing.json").exit_code == 2
-  })
-}
-
-fn saved_bookings() -> Text { read_file("booked.json") else panic("nothing was saved") }
-
-test "the bookings are saved with an entry for each person and day" with scenarios {
-  with_tool(() => {
-    input = `
-      {"sessions": [
-        {"name": "Ruling", "when": "2027-03-09", "spoken": ["es"],
-         "booths": [{"language": "EN", "people": 1}]},
-        {"name": "Closing", "when": "2027-03-08 15:00-18:00", "spoken": ["en"],
-         "booths": [{"language": "es", "people": 2}]},
-        {"name": "Opening", "when": "2027-03-08 09:00-10:00", "spoken": ["es"],
-         "booths": [{"language": "en", "people": 1}]}],
-       "interpreters": [
-        {"name": "Tom", "understands": ["es", "en"], "speaks": ["en", "es"], "day_fee": 620},
-        {"name": "Luc", "understands": ["es"], "speaks": ["fr"], "day_fee": 100},
-        {"name": "Inés", "understands": ["en"], "speaks": ["es"], "day_fee": 700.5}]}
-      `
-    expect run_command("--save booked.json -", input: input) == run_command("-", input: input)
-    expected = `
-      {"bookings": [
-        {"interpreter": "Tom", "date": "2027-03-08", "fee": 620.00, "seats": [
-          {"session": "Closing", "when": "2027-03-08 15:00-18:00", "booth": "es"},
-          {"session": "Opening", "when": "2027-03-08 09:00-10:00", "booth": "en"}]},
-        {"interpreter": "Tom", "date": "2027-03-09", "fee": 620.00, "seats": [
-          {"session": "Ruling", "when": "2027-03-09", "booth": "en"}]},
-        {"interpreter": "Inés", "date": "2027-03-08", "fee": 700.50, "seats": [
-          {"session": "Closing", "when": "2027-03-08 15:00-18:00", "booth": "es"}]}]}
-      `
-    expect json.equals(saved_bookings(), expected)
-  })
-}
-
-test "a plan with gaps is saved too, but bad input saves nothing" with scenarios {
-  with_tool(() => {
-    expect run_command("--save booked.json -", input: "[]").exit_code == 2
-    expect read_file("booked.json") is none
-
-    input = hearing.replace(`"en", "people": 2`, `"en", "people": 4`)
-    expect run_command("--save booked.json -", input: input).exit_code == 1
-    expect saved_bookings().count(`"booth": "es"`) == 2
-  })
-}
-
-test "if the bookings can't be saved, the plan is still printed, and it exits with 3"
-    with scenarios {
-  with_tool(() => {
-    write_file("booked.json", "old")
-    scenarios.main_host().edit_disk(disk => disk.free_bytes = 10)
-    result = run_command("--save booked.json hearing.json")
-    expect result.exit_code == 3 and result.stdout == hearing_plan
-    expect result.stderr.starts_with("booths: the bookings weren't saved: ")
-    expect saved_bookings() == "old"
-  })
-}
-
-test "a crash or a failing disk leaves the old bookings or the new ones" with scenarios {
-  with_tool(() => {
-    write_file("booked.json", `{"bookings": []}`)
-    check_all_or_nothing("--save booked.json hearing.json")
-  })
-}
-
 test "an owed day is paid, listed and saved, though it has no seat" with scenarios {
   with_tool(() => {
     written = `
@@ -165,21 +116,6 @@ test "an owed day is paid, listed and saved, though it has no seat" with scenari
       result = run_command("--booked booked.json --save booked.json hearing.json")
       expect result.exit_code == 0 and result.stdout.contains(expected)
     }
-  })
-}
-
-test "bad bookings print no plan, save nothing and exit with 2" with scenarios {
-  with_tool(() => {
-    command = "--booked booked.json --save booked.json hearing.json"
-    expect run_command(command)
-      == CommandResult { exit_code: 2, stderr: "booths: \"booked.json\": no such file or folder\n" }
-    expect read_file("booked.json") is none
-
-    write_file("booked.json", hearing)
-    result = run_command(command)
-    expect result.exit_code == 2 and result.stdout == ""
-    expect result.stderr.starts_with("booths: in the bookings, ")
-    expect saved_bookings() == hearing
   })
 }
 
@@ -510,47 +446,6 @@ test "a day is owed unless the person has withdrawn from all of its seats" with 
   })
 }
 
-test "a repeated date or session is refused by name" with scenarios {
-  written = `
-    {"bookings": [
-      {"interpreter": "Tom", "date": "2027-03-08", "fee": 620, "seats": [
-        {"session": "Witness hearing", "when": "2027-03-08 09:30-13:00", "booth": "en"}]},
-      {"interpreter": "Tom", "date": "2027-03-08", "fee": 500, "seats": []}]}
-    `
-  input = `
-    {"sessions": [
-      {"name": "Ruling two", "when": "2027-03-09 10:00-12:00", "spoken": ["es"],
-       "booths": [{"language": "en", "people": 1}]},
-      {"name": "Ruling  Two", "when": "2027-03-09 10:00-12:00", "spoken": ["es"],
-       "booths": [{"language": "en", "people": 1}]}],
-     "interpreters": []}
-    `
-  with_tool(() => {
-    write_file("booked.json", written)
-    expect run_command("--booked booked.json -", input: two_days) == CommandResult {
-      exit_code: 2,
-      stderr: "booths: in the bookings, Tom on 2027-03-08: the date is given twice\n",
-    }
-
-    expect run_command("-", input: input) == CommandResult {
-      exit_code: 2,
-      stderr: "booths: two sessions at 2027-03-09 10:00-12:00 are named Ruling  Two\n",
-    }
-  })
-}
-
-const hearing_bookings = `
-  {"bookings": [
-    {"interpreter": "Tom", "date": "2027-03-08", "fee": 620, "seats": [
-      {"session": "Witness hearing", "when": "2027-03-08 09:30-13:00", "booth": "en"}]},
-    {"interpreter": "Emily", "date": "2027-03-08", "fee": 600, "seats": [
-      {"session": "Witness hearing", "when": "2027-03-08 09:30-13:00", "booth": "en"}]},
-    {"interpreter": "Inés", "date": "2027-03-08", "fee": 700, "seats": [
-      {"session": "Witness hearing", "when": "2027-03-08 09:30-13:00", "booth": "es"}]},
-    {"interpreter": "Mateo", "date": "2027-03-08", "fee": 550, "seats": [
-      {"session": "Witness hearing", "when": "2027-03-08 09:30-13:00", "booth": "es"}]}]}
-  `
-
 // The example at another time, and without Zofia's absences.
 fn hearing_at(times: Str) -> Text {
   hearing.replace("09:30-13:00", times).replace(`"2027-03-08 15:00-18:00", "2027-03-09"`, "")
@@ -572,7 +467,7 @@ test "a team follows its session, and is saved at the new time" with scenarios {
     """
   input = hearing_at("09:45-13:15")
   with_tool(() => {
-    write_file("booked.json", hearing_bookings)
+    write_file("booked.json", hearing_bookings())
     expect run_command("--relay-cost 1000 --booked booked.json --save booked.json -", input: input)
       == CommandResult { stdout: hearing_plan_at("09:45-13:15", changes) }
     expect saved_bookings().count("09:45-13:15") == 4 and not saved_bookings().contains("09:30")
@@ -620,7 +515,7 @@ test "a lost seat shows its booked time, while the rest of its team is retimed" 
     """
   tom = `{"name": "Tom", "understands": ["es"], "speaks": ["en", "es"], "day_fee": 620},`
   with_tool(() => {
-    write_file("booked.json", hearing_bookings)
+    write_file("booked.json", hearing_bookings())
     expect run_command("--booked booked.json -", input: hearing_at("09:30-12:00").replace(tom, ""))
       == CommandResult { stdout: expected }
   })
@@ -639,7 +534,7 @@ test "a session that shares no minute with its booked time loses its seats" with
     added     Tom          en     Witness hearing, 2027-03-08 13:00-16:30
     """
   with_tool(() => {
-    write_file("booked.json", hearing_bookings)
+    write_file("booked.json", hearing_bookings())
     expect run_command("--booked booked.json -", input: hearing_at("13:00-16:30"))
       == CommandResult { stdout: hearing_plan_at("13:00-16:30", changes) }
   })
@@ -655,7 +550,7 @@ test "a kept seat is paid and saved at its agreed fee" with scenarios {
     """
   input = hearing_at("09:45-13:15").replace("620", `900, "away": ["2027-03-08 09:00-09:45"]`)
   with_tool(() => {
-    write_file("booked.json", hearing_bookings)
+    write_file("booked.json", hearing_bookings())
     expect run_command("--booked booked.json --save booked.json -", input: input)
       == CommandResult { stdout: hearing_plan_at("09:45-13:15", changes) }
     expect run_command("--booked booked.json -", input: input)
@@ -733,7 +628,7 @@ test "only someone who can make neither time has withdrawn from a seat that move
 
 test "someone who can make just one of a session's times is owed the booked fee" with scenarios {
   with_tool(() => {
-    write_file("booked.json", hearing_bookings)
+    write_file("booked.json", hearing_bookings())
     input = hearing_at("10:00-13:30")
 
     away_later = input.replace("620", `999, "away": ["2027-03-08 13:00-14:00"]`)
@@ -909,24 +804,6 @@ test "it stays in a session that still has its name and time" with scenarios {
   with_tool(() => {
     write_file("booked.json", written)
     expect run_command("--booked booked.json -", input: input) == CommandResult { stdout: expected }
-  })
-}
-
-test "an option that's given twice is refused, and nothing is printed or saved" with scenarios {
-  (options, name) = each(
-    ("--booked booked.json --booked other.json --save booked.json", "--booked"),
-    ("--booked=booked.json --save booked.json --booked booked.json", "--booked"),
-    ("--save other.json --save=booked.json", "--save"),
-    ("--save=booked.json --save=booked.json", "--save"),
-    ("--relay-cost 100 --save booked.json --relay-cost=100", "--relay-cost"),
-  )
-  with_tool(() => {
-    write_file("booked.json", hearing_bookings)
-    write_file("other.json", `{"bookings": []}`)
-    result = run_command(each("{options} hearing.json", "hearing.json {options}"))
-    expect result.exit_code == 2 and result.stdout == ""
-    expect result.stderr.contains("{name} was given twice")
-    expect saved_bookings() == hearing_bookings and read_file("other.json") == `{"bookings": []}`
   })
 }
 
