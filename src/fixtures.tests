@@ -17,6 +17,11 @@ pub fn person(name: Str, understands: Str, speaks: Str, day_fee: Price = 500) ->
   Interpreter { name, understands: languages(understands), speaks: languages(speaks), day_fee }
 }
 
+// The same person, away at each of these times on 8 March 2027.
+pub fn away(one: Interpreter, times: Str) -> Interpreter {
+  Interpreter { ..one, away: times.words().map(hours => period("2027-03-08 {hours}")) }
+}
+
 pub fn team(code: Str, take members: List<Interpreter>) -> Team {
   Team { language: language(code), members }
 }

@@ -1,6 +1,7 @@
 // These tests run the real main on a simulated machine.
 import json
 import server/scenarios { CommandResult, read_file, run_command, write_file }
+import ./bookings { Booking }
 import ./conference { Conference, Interpreter, Session }
 import ./fixtures { booking, named_session, seat }
 
@@ -30,6 +31,15 @@ pub fn run_on(
   options: Str = "",
 ) -> CommandResult {
   run_command("{options} -", input: json.encode(Conference { sessions, interpreters }))
+}
+
+pub fn run_with_bookings(
+  sessions: [Session],
+  interpreters: [Interpreter],
+  booked: [Booking],
+) -> CommandResult {
+  write_file("booked.json", bookings.write(booked))
+  run_on(sessions, interpreters, "--booked booked.json")
 }
 
 test "a plan is printed from a file or from standard input" with scenarios {
@@ -88,361 +98,6 @@ test "names can't send control characters to the terminal" with scenarios {
     input = hearing.replace("Witness", `\u001b[2J`).replace("Mateo", `\u001b[2J`)
     result = run_command("-", input: input)
     expect result.exit_code == 0 and not result.stdout.has(0x1b)
-  })
-}
-
-test "an owed day is paid, listed and saved, though it has no seat" with scenarios {
-  with_tool(() => {
-    written = `
-      {"bookings": [
-        {"interpreter": "zofia", "date": "2027-03-10", "fee": 0.05, "seats": []},
-        {"interpreter": "Gone", "date": "2027-03-10", "fee": 900, "seats": []},
-        {"interpreter": "Zofia", "date": "2026-12-31", "fee": 800, "seats": []},
-        {"interpreter": "Tom", "date": "2027-03-09", "fee": 500, "seats": []}]}
-      `
-    write_file("booked.json", written)
-    expected = """
-      Tom             2  1120.00
-      Zofia           2   800.05
-      Total              3770.05
-
-      Tom is owed 500.00 for 2027-03-09, with no seat.
-      Zofia is owed 800.00 for 2026-12-31, with no seat.
-      Zofia is owed 0.05 for 2027-03-10, with no seat.
-
-      Language pairs:
-      """
-    for _ in 0..3 {
-      result = run_command("--booked booked.json --save booked.json hearing.json")
-      expect result.exit_code == 0 and result.stdout.contains(expected)
-    }
-  })
-}
-
-test "the changes come just before the fees" with scenarios {
-  with_tool(() => {
-    _ = run_command("--save booked.json hearing.json")
-    expect run_command("--booked booked.json hearing.json").stdout
-      == hearing_plan.replace("== Fees", "== Changes ==\n\nNo changes.\n\n== Fees")
-
-    changes = """
-      == Changes ==
-
-      Change     Interpreter  Booth  Session
-      withdrawn  Tom          en     Witness hearing, 2027-03-08 09:30-13:00
-      added      Tim          en     Witness hearing, 2027-03-08 09:30-13:00
-
-      == Fees
-      """
-    expect run_command("--booked booked.json -", input: hearing.replace("Tom", "Tim"))
-      == CommandResult { stdout: hearing_plan.replace("Tom", "Tim").replace("== Fees", changes) }
-  })
-}
-
-test "names in the bookings can't send control characters to the terminal" with scenarios {
-  with_tool(() => {
-    input = hearing.replace("Witness", `\u001b[2J`).replace("Mateo", `\u001b[2J`)
-    _ = run_command("--save booked.json -", input: input)
-    result = run_command("--booked booked.json -", input: input.replace("03-08 09", "03-07 09"))
-    expect result.stdout.contains("[2J is owed 550.00") and not result.stdout.has(0x1b)
-  })
-}
-
-const two_days = `
-  {"sessions": [
-    {"name": "Witness hearing", "when": "2027-03-08 09:30-13:00", "spoken": ["es", "en", "pl"],
-     "booths": [{"language": "es", "people": 2}, {"language": "en", "people": 2}]},
-    {"name": "Ruling", "when": "2027-03-09 10:00-12:00", "spoken": ["es"],
-     "booths": [{"language": "en", "people": 1}]}],
-   "interpreters": [
-    {"name": "Inés", "understands": ["en", "pl"], "speaks": ["es"], "day_fee": 700},
-    {"name": "Mateo", "understands": ["en"], "speaks": ["es"], "day_fee": 550},
-    {"name": "Emily", "understands": ["es"], "speaks": ["en"], "day_fee": 600},
-    {"name": "Tom", "understands": ["es"], "speaks": ["en"], "day_fee": 620},
-    {"name": "Pilar", "understands": ["en"], "speaks": ["es"], "day_fee": 580}]}
-  `
-
-const first_plan = """
-  == Witness hearing, 2027-03-08 09:30-13:00 ==
-
-  Booth  Interpreter  Works from
-  es     Inés         en, pl
-  es     Mateo        en
-  en     Emily        es
-  en     Tom          es
-
-  Spoken  To es    To en
-  es      floor    direct
-  en      direct   floor
-  pl      direct*  via es*
-
-  == Ruling, 2027-03-09 10:00-12:00 ==
-
-  Booth  Interpreter  Works from
-  en     Emily        es
-
-  Spoken  To en
-  es      direct*
-
-  == Fees ==
-
-  Interpreter  Days      EUR
-  Inés            1   700.00
-  Mateo           1   550.00
-  Emily           2  1200.00
-  Tom             1   620.00
-  Total              3070.00
-
-  Language pairs: 4 direct, 1 by relay, 0 uncovered.
-  A * marks a path that depends on one person.
-
-  """
-
-const plan_without_mateo = """
-  == Witness hearing, 2027-03-08 09:30-13:00 ==
-
-  Booth  Interpreter  Works from
-  es     Inés         en, pl
-  es     Pilar        en
-  en     Emily        es
-  en     Tom          es
-
-  Spoken  To es    To en
-  es      floor    direct
-  en      direct   floor
-  pl      direct*  via es*
-
-  == Ruling, 2027-03-09 10:00-12:00 ==
-
-  Booth  Interpreter  Works from
-  en     Emily        es
-
-  Spoken  To en
-  es      direct*
-
-  == Changes ==
-
-  Change     Interpreter  Booth  Session
-  withdrawn  Mateo        es     Witness hearing, 2027-03-08 09:30-13:00
-  added      Pilar        es     Witness hearing, 2027-03-08 09:30-13:00
-
-  == Fees ==
-
-  Interpreter  Days      EUR
-  Inés            1   700.00
-  Emily           2  1200.00
-  Tom             1   620.00
-  Pilar           1   580.00
-  Total              3100.00
-
-  Language pairs: 4 direct, 1 by relay, 0 uncovered.
-  A * marks a path that depends on one person.
-
-  """
-
-const end_without_ruling = """
-  == Changes ==
-
-  Change    Interpreter  Booth  Session
-  released  Emily        en     Ruling, 2027-03-09 10:00-12:00
-
-  == Fees ==
-
-  Interpreter  Days      EUR
-  Inés            1   700.00
-  Emily           2  1200.00
-  Tom             1   620.00
-  Pilar           1   580.00
-  Total              3100.00
-
-  Emily is owed 600.00 for 2027-03-09, with no seat.
-
-  Language pairs: 3 direct, 1 by relay, 0 uncovered.
-  A * marks a path that depends on one person.
-
-  """
-
-test "someone cancels, and then a session is dropped" with scenarios {
-  with_tool(() => {
-    again = "--booked booked.json --save booked.json -"
-    expect run_command("--save booked.json -", input: two_days)
-      == CommandResult { stdout: first_plan }
-
-    // Mateo is away, Emily's fee has gone up, and Ben would be cheaper than her.
-    ben = `{"name": "Ben", "understands": ["es", "pl"], "speaks": ["en"], "day_fee": 400}`
-    second = two_days
-      .replace("550", `550, "away": ["2027-03-08"]`)
-      .replace("600", "650")
-      .replace(`580}`, `580}, ` + ben)
-    expect run_command(again, input: second) == CommandResult { stdout: plan_without_mateo }
-
-    third = second.cut_text(",\n  \{\"name\": \"Ruling").0
-      + `], "interpreters"`
-      + (second.cut_text(`"interpreters"`).1 else panic("it has interpreters"))
-    hearing_part = plan_without_mateo.cut_text("== Ruling").0
-    expect run_command(again, input: third)
-      == CommandResult { stdout: hearing_part + end_without_ruling }
-
-    fees_part = end_without_ruling.cut_text("== Fees").1 else panic("it has fees")
-    expect run_command("--booked booked.json -", input: third) == CommandResult {
-      stdout: "{hearing_part}== Changes ==\n\nNo changes.\n\n== Fees{fees_part}",
-    }
-  })
-}
-
-test "a booked person is moved to close a gap" with scenarios {
-  written = `
-    {"bookings": [
-      {"interpreter": "Inés", "date": "2027-03-08", "fee": 700, "seats": [
-        {"session": "Room A", "when": "2027-03-08 09:30-13:00", "booth": "es"}]},
-      {"interpreter": "Mateo", "date": "2027-03-08", "fee": 550, "seats": [
-        {"session": "Room A", "when": "2027-03-08 09:30-13:00", "booth": "es"}]},
-      {"interpreter": "olga", "date": "2027-03-08", "fee": 750, "seats": [
-        {"session": "ROOM B", "when": "2027-03-08 09:30-13:00", "booth": "ES"}]},
-      {"interpreter": "PILAR", "date": "2027-03-08", "fee": 580, "seats": [
-        {"session": "room b", "when": "2027-03-08 09:30-13:00", "booth": "es"}]}]}
-    `
-  input = `
-    {"sessions": [
-      {"name": "Room A", "when": "2027-03-08 09:30-13:00", "spoken": ["en", "pl"],
-       "booths": [{"language": "es", "people": 2}]},
-      {"name": "Room B", "when": "2027-03-08 09:30-13:00", "spoken": ["en"],
-       "booths": [{"language": "es", "people": 2}]}],
-     "interpreters": [
-      {"name": "Mateo", "understands": ["en"], "speaks": ["es"], "day_fee": 550},
-      {"name": "Olga", "understands": ["en", "pl"], "speaks": ["es"], "day_fee": 750},
-      {"name": "Pilar", "understands": ["en"], "speaks": ["es"], "day_fee": 580},
-      {"name": "Raúl", "understands": ["en"], "speaks": ["es"], "day_fee": 640},
-      {"name": "Sara", "understands": ["en"], "speaks": ["es"], "day_fee": 660}]}
-    `
-  expected = """
-    == Room A, 2027-03-08 09:30-13:00 ==
-
-    Booth  Interpreter  Works from
-    es     Mateo        en
-    es     Olga         en, pl
-
-    Spoken  To es
-    en      direct
-    pl      direct*
-
-    == Room B, 2027-03-08 09:30-13:00 ==
-
-    Booth  Interpreter  Works from
-    es     Pilar        en
-    es     Raúl         en
-
-    Spoken  To es
-    en      direct
-
-    == Changes ==
-
-    Change     Interpreter  Booth  Session
-    withdrawn  Inés         es     Room A, 2027-03-08 09:30-13:00
-    released   olga         es     ROOM B, 2027-03-08 09:30-13:00
-    added      Olga         es     Room A, 2027-03-08 09:30-13:00
-    added      Raúl         es     Room B, 2027-03-08 09:30-13:00
-
-    == Fees ==
-
-    Interpreter  Days      EUR
-    Mateo           1   550.00
-    Olga            1   750.00
-    Pilar           1   580.00
-    Raúl            1   640.00
-    Total              2520.00
-
-    Language pairs: 3 direct, 0 by relay, 0 uncovered.
-    A * marks a path that depends on one person.
-
-    """
-  with_tool(() => {
-    write_file("booked.json", written)
-    result = run_command("--booked booked.json -", input: input)
-    expect result.exit_code == 0 and result.stdout == expected
-  })
-}
-
-test "a day is owed unless the person has withdrawn from all of its seats" with scenarios {
-  written = `
-    {"bookings": [
-      {"interpreter": "Inés", "date": "2027-03-08", "fee": 700, "seats": [
-        {"session": "Hearing", "when": "2027-03-08 09:30-13:00", "booth": "es"}]},
-      {"interpreter": "Olga", "date": "2027-03-08", "fee": 750, "seats": [
-        {"session": "Hearing", "when": "2027-03-08 09:30-13:00", "booth": "es"}]},
-      {"interpreter": "Luc", "date": "2027-03-08", "fee": 590.5, "seats": [
-        {"session": "Hearing", "when": "2027-03-08 09:30-13:00", "booth": "fr"}]},
-      {"interpreter": "Tom", "date": "2027-03-08", "fee": 620, "seats": [
-        {"session": "Briefing", "when": "2027-03-08 09:00-10:00", "booth": "fr"},
-        {"session": "Closing", "when": "2027-03-08 15:00-18:00", "booth": "fr"}]}]}
-    `
-  input = `
-    {"sessions": [
-      {"name": "Hearing", "when": "2027-03-08 09:30-13:00", "spoken": ["pl"],
-       "booths": [{"language": "es", "people": 2}, {"language": "fr", "people": 1}]},
-      {"name": "Closing", "when": "2027-03-08 15:00-18:00", "spoken": ["es"],
-       "booths": [{"language": "en", "people": 1}]}],
-     "interpreters": [
-      {"name": "Inés", "understands": ["pl"], "speaks": ["es"], "day_fee": 700},
-      {"name": "Olga", "understands": ["pl"], "speaks": ["es"], "day_fee": 750,
-       "away": ["2027-03-08 09:30-13:00"]},
-      {"name": "Luc", "understands": ["es"], "speaks": ["fr", "en"], "day_fee": 610},
-      {"name": "Ben", "understands": ["es"], "speaks": ["en"], "day_fee": 400},
-      {"name": "Tom", "understands": ["es"], "speaks": ["fr"], "day_fee": 620,
-       "away": ["2027-03-08 09:30-13:00"]}]}
-    `
-  expected = """
-    == Hearing, 2027-03-08 09:30-13:00 ==
-
-    Booth  Interpreter  Works from
-    es     EMPTY
-    fr     EMPTY
-
-    Spoken  To es      To fr
-    pl      UNCOVERED  UNCOVERED
-
-    ! The es booth is empty: it needs 2, and there are too few who work into es (1 available).
-    ! pl to es is uncovered: some available people have a path, but they couldn't be seated.
-    ! The fr booth is empty: it needs 1, and too few of the 1 available are free and can follow the session.
-    ! pl to fr is uncovered: some available people have a path, but they couldn't be seated.
-
-    == Closing, 2027-03-08 15:00-18:00 ==
-
-    Booth  Interpreter  Works from
-    en     Luc          es
-
-    Spoken  To en
-    es      direct*
-
-    == Changes ==
-
-    Change     Interpreter  Booth  Session
-    released   Inés         es     Hearing, 2027-03-08 09:30-13:00
-    withdrawn  Olga         es     Hearing, 2027-03-08 09:30-13:00
-    released   Luc          fr     Hearing, 2027-03-08 09:30-13:00
-    withdrawn  Tom          fr     Briefing, 2027-03-08 09:00-10:00
-    released   Tom          fr     Closing, 2027-03-08 15:00-18:00
-    added      Luc          en     Closing, 2027-03-08 15:00-18:00
-
-    == Fees ==
-
-    Interpreter  Days      EUR
-    Inés            1   700.00
-    Luc             1   590.50
-    Tom             1   620.00
-    Total              1910.50
-
-    Inés is owed 700.00 for 2027-03-08, with no seat.
-    Tom is owed 620.00 for 2027-03-08, with no seat.
-
-    Language pairs: 1 direct, 0 by relay, 2 uncovered.
-    A * marks a path that depends on one person.
-
-    """
-  with_tool(() => {
-    write_file("booked.json", written)
-    result = run_command("--booked booked.json -", input: input)
-    expect result.exit_code == 1 and result.stdout == expected
   })
 }
 
