@@ -3,7 +3,7 @@ import server/scenarios { CommandResult, run_command, write_file }
 import ./conference { Interpreter, Session }
 import ./expected { Report, direct_session }
 import ./fixtures { away, booking, named_session, period, person, seat }
-import ./main { hearing, hearing_plan, run_on, run_with_bookings, with_tool }
+import ./main { expect_report, hearing, hearing_plan, run_on, run_with_bookings, with_tool }
 
 test "the changes come just before the fees" with scenarios {
   with_tool(() => {
@@ -162,10 +162,7 @@ test "a booked person is moved to close a gap" with scenarios {
     direct: 3,
   }
 
-  with_tool(() => {
-    expect run_with_bookings([room_a, room_b], people, booked)
-      == CommandResult { stdout: report.text() }
-  })
+  expect_report([room_a, room_b], people, booked, report)
 }
 
 test "an owed day is paid, listed and saved, though it has no seat" with scenarios {
