@@ -53,6 +53,6 @@ test "a seat is the same once it's saved and read back" (code: Text) {
 }
 
 // These are all the characters whose key has another key.
-test "that holds for the languages whose code changes when it's read again" {
+test "a seat survives saving even if its language's code changes when it's read again" {
   expect survives_saving(each("\u{149}", "\u{1fef}", "\u{207b}", "\u{208b}", "\u{ff40}"))
 }

@@ -32,24 +32,24 @@ test "a seat follows any spelling of its session's name, and keeps its own" {
   expect followed([later]) == Seat { ..booked_seat(), when: later.when }
 }
 
-test "it doesn't follow another name, or to another date" {
+test "a seat doesn't follow another name, or to another date" {
   later = session("10:15-12:15", "en", "es")
   other = each(Session { ..later, name: "Ruling" }, Session { ..later, when: period("2027-03-09") })
   expect followed([other]) == booked_seat()
 }
 
-test "another session at the booked time doesn't hold it back" {
+test "another session at the booked time doesn't hold a seat back" {
   ruling = Session { ..session("10:00-12:00", "en", "es"), name: "Ruling" }
   later = session("10:15-12:15", "en", "es")
   expect followed([ruling, later]).when == later.when
 }
 
-test "the session is chosen whether or not it has the booth" {
+test "a seat follows its session whether or not that has the booth" {
   sessions = [session("11:00-13:00", "en", "es"), session("10:15-12:15", "en", "fr")]
   expect followed(sessions).when == sessions[1].when
 }
 
-test "it passes over a session that anyone is booked for, in any booth and any spelling" {
+test "a seat passes over a session that anyone is booked for, in any booth and any spelling" {
   sessions = [session("10:15-12:15", "en", "es"), session("11:00-13:00", "en", "es")]
   other = Seat { ..seat(sessions[0], each("es", "fr")), session: each("Hearing", " HEARING") }
   expect followed(sessions, [other]).when == sessions[1].when

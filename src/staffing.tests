@@ -254,13 +254,13 @@ test "for a small conference, no plan is better than the one that's chosen" (see
   expect is_best_possible(model.small_conference(seed), [], some_relay_cost(seed))
 }
 
-test "nor is any better when there are bookings" (seed: Int) {
+test "with bookings, no plan is better than the one that's chosen" (seed: Int) {
   set_time_limit(120s)
   conference = model.small_conference(seed)
   expect is_best_possible(conference, model.some_bookings(conference, seed), some_relay_cost(seed))
 }
 
-test "nor when the sessions have moved since they were booked" (seed: Int) {
+test "after sessions have moved, no plan is better than the one that's chosen" (seed: Int) {
   set_time_limit(120s)
   (conference, held) = model.rescheduled_conference(seed)
   expect is_best_possible(conference, held, some_relay_cost(seed))
