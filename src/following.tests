@@ -278,3 +278,22 @@ test "when one of two parallel sessions slips, each keeps its team" with scenari
     direct: 2,
   })
 }
+
+test "when sessions are merged, two seats outweigh one and share a retimed row" with scenarios {
+  parts = ["09:00-10:00", "10:00-11:00", "11:00-12:00"]
+  seats = parts.map(times => seat(named_session("Plenary", times, "en", "es"), "es"))
+  booked = [booking("Ana", 500, [seats[0]]), booking("Carmen", 600, [seats[1], seats[2]])]
+  people = [person("Ana", "en", "es", 500), person("Carmen", "en", "es", 600)]
+  expect_report([named_session("Plenary", "09:00-12:00", "en", "es", 1)], people, booked, Report {
+    sessions: [direct_session("Plenary, 2027-03-08 09:00-12:00", "en", "es", ["Carmen"])],
+    changes: """
+      Change    Interpreter  Booth  Session
+      released  Ana          es     Plenary, 2027-03-08 09:00-10:00
+      retimed   Carmen       es     Plenary, 2027-03-08 09:00-12:00
+      """,
+    fees: [("Ana", 1, "500.00"), ("Carmen", 1, "600.00")],
+    total: "1100.00",
+    owed: ["Ana is owed 500.00 for 2027-03-08, with no seat."],
+    direct: 1,
+  })
+}

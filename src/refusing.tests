@@ -14,6 +14,13 @@ test "bad input prints no plan, and exits with 2" with scenarios {
   })
 }
 
+test "a misspelled field prints no plan, and is named" with scenarios {
+  with_tool(() => {
+    result = run_command("-", input: hearing.replace(`"away"`, `"awya"`))
+    expect result.exit_code == 2 and result.stdout == "" and result.stderr.contains("awya")
+  })
+}
+
 test "an option that's given twice is refused, and nothing is printed or saved" with scenarios {
   (options, name) = each(
     ("--booked booked.json --booked other.json --save booked.json", "--booked"),

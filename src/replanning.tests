@@ -25,6 +25,31 @@ test "the changes come just before the fees" with scenarios {
   })
 }
 
+test "booked names match in any case, spacing or punctuation, but accents count" with scenarios {
+  cross = named_session("Cross-examination", "09:00-13:00", "es", "en")
+  booked = [
+    booking("MARY  O’Neil", 620, [seat(Session { ..cross, name: "Cross–examination" }, "EN")]),
+    booking("Ines", 600, [seat(cross, "en")]),
+  ]
+  people = [
+    person("Mary O'Neil", "es", "en", 700),
+    person("Inés", "es", "en", 650),
+    person("Ben", "es", "en", 400),
+  ]
+  title = "Cross-examination, 2027-03-08 09:00-13:00"
+  expect_report([cross], people, booked, Report {
+    sessions: [direct_session(title, "es", "en", ["Mary O'Neil", "Ben"])],
+    changes: """
+      Change     Interpreter  Booth  Session
+      withdrawn  Ines         en     Cross-examination, 2027-03-08 09:00-13:00
+      added      Ben          en     Cross-examination, 2027-03-08 09:00-13:00
+      """,
+    fees: [("Mary O'Neil", 1, "620.00"), ("Ben", 1, "400.00")],
+    total: "1020.00",
+    direct: 1,
+  })
+}
+
 test "names in the bookings can't send control characters to the terminal" with scenarios {
   with_tool(() => {
     input = hearing.replace("Witness", `\u001b[2J`).replace("Mateo", `\u001b[2J`)
@@ -253,5 +278,36 @@ test "a day is owed unless the person has withdrawn from all of its seats" with 
   with_tool(() => {
     result = run_with_bookings([morning, closing], people, booked)
     expect result.exit_code == 1 and result.stdout == report.text()
+  })
+}
+
+test "work on a lapsed day is paid at day_fee, and a seatless day outlasts absence" with scenarios {
+  morning = named_session("Hearing", "09:00-13:00", "es", "en", 1)
+  reception = named_session("Reception", "19:00-21:00", "pl", "en", 1)
+  booked = [
+    booking("Tom", 620, [seat(morning, "en")]),
+    booking("Ben", 450, []),
+    booking("Gone", 900, []),
+  ]
+  people = [
+    away(person("Tom", "es pl", "en", 700), "12:59-14:00"),
+    person("Emily", "es", "en", 600),
+    away(person("Ben", "es", "en", 400), "00:00-24:00"),
+  ]
+  expect_report([morning, reception], people, booked, Report {
+    sessions: [
+      direct_session("Hearing, 2027-03-08 09:00-13:00", "es", "en", ["Emily"]),
+      direct_session("Reception, 2027-03-08 19:00-21:00", "pl", "en", ["Tom"]),
+    ],
+    changes: """
+      Change     Interpreter  Booth  Session
+      withdrawn  Tom          en     Hearing, 2027-03-08 09:00-13:00
+      added      Emily        en     Hearing, 2027-03-08 09:00-13:00
+      added      Tom          en     Reception, 2027-03-08 19:00-21:00
+      """,
+    fees: [("Tom", 1, "700.00"), ("Emily", 1, "600.00"), ("Ben", 1, "450.00")],
+    total: "1750.00",
+    owed: ["Ben is owed 450.00 for 2027-03-08, with no seat."],
+    direct: 2,
   })
 }
