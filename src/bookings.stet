@@ -15,9 +15,7 @@ pub fn Seat.of(session: Session, booth: Language) -> Seat {
 // Two seats are the same if their keys are.
 pub type SeatKey = (Text, Period, Text)
 
-// A language's code can change again when it's saved and read back, as when a full-width
-// ` becomes a plain one and then an apostrophe. So it's the code's own key that's compared.
-pub fn Seat.key(self) -> SeatKey { (name_key(@session), @when, name_key(@booth.code)) }
+pub fn Seat.key(self) -> SeatKey { (name_key(@session), @when, @booth.key()) }
 
 // One person's paid day.
 pub data Booking { interpreter: Name, date: time.Date, fee: Price, seats: List<Seat> }

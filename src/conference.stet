@@ -40,6 +40,11 @@ pub Language is Shown, FromText {
   }
 }
 
+// A code is already a key, but it can change again when it's saved and read back, as when a
+// full-width ` becomes a plain one and then an apostrophe. Its own key survives that. So seats are
+// matched by it, and a session can't have two languages that share it.
+pub fn Language.key(self) -> Text { name_key(@code) }
+
 pub data Interpreter {
   name: Name,
   understands: List<Language>,
@@ -117,11 +122,11 @@ fn Session.mistake(self) -> Text? {
     @booths.all_distinct(booth => booth.language) and @spoken.all_distinct(language => language)
   }
 
-  if find_repeat(@spoken.map(language => name_key(language.code))) is some(at) {
+  if find_repeat(@spoken.map(language => language.key())) is some(at) {
     return "{@spoken[at]} is listed twice as spoken"
   }
 
-  if find_repeat(@booths.map(booth => name_key(booth.language.code))) is some(at) {
+  if find_repeat(@booths.map(booth => booth.language.key())) is some(at) {
     return "there are two {@booths[at].language} booths"
   }
 

@@ -138,6 +138,14 @@ test "a session that makes no sense is refused by name" {
     == "{session}: the fr booth has nothing to interpret, as no other language is spoken"
 }
 
+test "a session can't have two languages that would be one once they're saved" {
+  expect complaint(`"EN"`, `"'", "\uff40"`).ends_with("is listed twice as spoken")
+  booths = hearing
+    .replace(`"language": "es"`, `"language": "'"`)
+    .replace(`"language": "fr"`, `"language": "\uff40"`)
+  expect parse(booths) fails InvalidInput { .. }
+}
+
 // What the user is told when there's another session before the hearing.
 fn complaint_with_session(name: Str, when: Str) -> Text {
   other = `{"spoken": [], "booths": [], "name": "` + name + `", "when": "` + when + `"}`
