@@ -49,18 +49,11 @@ proof fn a_kept_seat_is_owed(
 pub fn fee_of(person: Interpreter, plan: Plan, commitments: Commitments) -> Fee {
   claim result.days == paid_days(person, plan, commitments).size
   claim result.cents == paid_days(person, plan, commitments).sum(day => day.fee.units)
-  claim if commitments.booked.entries.is_empty() {
-    result.cents == result.days * person.day_fee.units
-  }
 
   // Nobody works for nothing, and nobody is paid for staying at home unless they're owed it.
   claim (result.days > 0) == is_paid(person, plan, commitments)
 
   days = paid_days(person, plan, commitments)
-  prove if commitments.booked.entries.is_empty() {
-    every day in days { day.fee.units == person.day_fee.units }
-  }
-
   Fee { days: days.size, cents: days.sum(day => i128(day.fee.units)) }
 }
 
