@@ -216,14 +216,14 @@ program would stop if they failed it. It's proved that in any plan that passes, 
 - That no lost seat could be won back by putting one person back or swapping two. The scripts try
   every such move after each replan, and test/few_spares.py draws 400 days with few people to spare.
 - That planning again from a saved plan, with the same input, changes no seat and no fee unless it
-  closes a gap. test/replanned.py changes 120 drawn conferences twice each, and then does so again
+  closes a gap. test/replan_drawn.py changes 120 drawn conferences twice each, and then does so again
   with changes of time. At each turn it also checks the whole report and the saved file.
 - That a large day loses no more seats than it must after six kinds of change, and takes at most
   twice as long as planning afresh.
 - That a crash, a power loss or a failing disk leaves the old bookings or the new ones.
 - That a day with many empty booths takes at most ten times as long as an ordinary one of its size,
   for five kinds of shortage.
-- The report as it's printed. test/printed.py takes the names in the booths, works out every other
+- The report as it's printed. test/helpers/printed.py takes the names in the booths, works out every other
   line and the exit code from the input, and compares them. It does so for 1,000 drawn conferences,
   with gaps, absences and several dates, and for two large ones. The columns' spacing is checked on
   examples.

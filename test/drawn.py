@@ -8,7 +8,7 @@ import random
 import re
 import sys
 
-import printed
+from helpers import printed
 
 LANGUAGES = ["es", "en", "fr", "de", "it", "pl"]
 DATES = ["2027-03-08", "2027-03-09", "2028-03-08"]

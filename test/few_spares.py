@@ -9,7 +9,7 @@ To try more seeds, pass a count: PROGRAM=tmp/booths test/few_spares.py 5000
 import random
 import sys
 
-import planted
+from helpers import planted
 
 STAGGERED = ["09:00-11:00", "10:00-12:00", "11:00-13:00", "09:00-13:00"]
 

@@ -6,7 +6,7 @@ with no relay, so we know how good a plan can be.
 """
 import random
 
-import printed
+from helpers import printed
 
 LANGUAGES = ["es", "en", "fr", "de", "it", "pl"]
 ROOMS = 3

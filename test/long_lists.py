@@ -9,8 +9,8 @@ To try more seeds, pass a count: PROGRAM=tmp/booths test/long_lists.py 2000
 import random
 import sys
 
-import planted
-import printed
+from helpers import planted
+from helpers import printed
 
 
 def without(teams, gone):

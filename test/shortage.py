@@ -7,7 +7,7 @@ load don't matter.
 import random
 import resource
 
-import printed
+from helpers import printed
 
 LANGUAGES = ["es", "en", "fr", "de", "it", "pl"]
 TIMES = ["09:00-11:00", "11:00-13:00", "15:00-18:00"]

@@ -2,7 +2,7 @@
 import json
 import tempfile
 
-import printed
+from . import printed
 
 LANGUAGES = ["es", "en", "fr", "de", "it", "pl"]
 DATE = "2027-03-08"

@@ -1,7 +1,7 @@
 #!/usr/bin/env python3
 """Changes drawn conferences and plans them again, and checks all that's printed and saved.
 
-To try more seeds, pass a count: PROGRAM=tmp/booths test/replanned.py 5000
+To try more seeds, pass a count: PROGRAM=tmp/booths test/replan_drawn.py 5000
 """
 import json
 import os
@@ -11,7 +11,7 @@ import sys
 import tempfile
 
 import drawn
-import printed
+from helpers import printed
 
 # The draws have to reach each of these.
 KINDS = [r"\nwithdrawn", r"\nreleased", r"\nadded", r"No changes", r"no seat\.\n.* is owed",
