@@ -6,14 +6,10 @@ A failure prints its input. To try more seeds, pass a count: PROGRAM=tmp/booths 
 import json
 import random
 import re
-import sys
 
-from helpers import printed
-
-LANGUAGES = ["es", "en", "fr", "de", "it", "pl"]
-DATES = ["2027-03-08", "2027-03-09", "2028-03-08"]
-TIMES = [" 09:00-11:00", " 10:59-12:00", " 11:00-13:00", " 15:00-24:00", ""]
-NAMES = ["Inés", "Tom", "Zofia", "Jean-Luc", "Ana María"]
+from helpers import program
+from helpers.checking import check_seeds, expect, expect_each_kind
+from helpers.conferences import LANGUAGES, draw_conference
 
 # The draws have to reach each of these, or a part of the output would go unchecked.
 KINDS = [
@@ -28,37 +24,6 @@ KINDS = [
 ]
 
 
-def draw_session(rng, name, languages, dates):
-    spoken = rng.sample(languages, rng.randint(1, len(languages)))
-    targets = [language for language in languages if spoken != [language]]
-    booths = [{"language": language, "people": rng.choice([1, 1, 2, 2, 3])}
-              for language in rng.sample(targets, rng.randint(1, len(targets)))]
-    when = rng.choice(dates) + rng.choice(TIMES)
-    return {"name": name, "when": when, "spoken": spoken, "booths": booths}
-
-
-def draw_person(rng, name, languages, dates):
-    # A language may be listed twice, and either list may be empty.
-    person = {"name": name,
-              "understands": rng.choices(languages, k=rng.choice([0, 1, 1, 2, 2, 3])),
-              "speaks": rng.choices(languages, k=rng.choice([0, 1, 1, 2, 2, 3])),
-              "day_fee": rng.choice([0, 500, 500, 600.05, rng.randrange(100_000) / 100])}
-    while rng.random() < 0.2:
-        person.setdefault("away", []).append(rng.choice(dates) + rng.choice(TIMES))
-    return person
-
-
-def draw_conference(rng):
-    languages = rng.sample(LANGUAGES, rng.randint(2, 6))
-    dates = DATES[:rng.randint(1, 3)]
-    return {
-        "sessions": [draw_session(rng, f"Session {at}", languages, dates)
-                     for at in range(rng.randint(1, 4))],
-        "interpreters": [draw_person(rng, f"{rng.choice(NAMES)} {at}", languages, dates)
-                         for at in range(rng.randint(0, 30))],
-    }
-
-
 def in_mixed_case(rng, conference):
     codes = "|".join(LANGUAGES)
     return json.loads(re.sub(f'"({codes})"', lambda code: rng.choice([code[0], code[0].upper()]),
@@ -70,20 +35,11 @@ def check_seed(seed):
     rng = random.Random(seed)
     conference = draw_conference(rng)
     options = ["--relay-cost", rng.choice(["0", "100", "5000"])]
-    result = printed.run(conference, *options)
-    try:
-        printed.check(conference, result)
-        if seed % 10 == 0:
-            # A second run gives the same plan, whatever the case of its languages.
-            again = printed.run(in_mixed_case(rng, conference), *options)
-            printed.expect(again.stdout, result.stdout)
-    except Exception:
-        print(f"seed {seed}:", *options, json.dumps(conference), "\n" + result.stdout)
-        raise
-    return result.stdout
+    output = program.plan(conference, *options).stdout
+    if seed % 10 == 0:
+        # A second run gives the same plan, whatever the case of its languages.
+        expect(program.run(in_mixed_case(rng, conference), *options).stdout, output)
+    return output
 
 
-if __name__ == "__main__":
-    outputs = [check_seed(seed) for seed in range(int(sys.argv[1]) if sys.argv[1:] else 1000)]
-    for kind in KINDS:
-        assert any(re.search(kind, output) for output in outputs), f"no plan had {kind}"
+expect_each_kind(KINDS, check_seeds(check_seed, 1000))

@@ -7,9 +7,10 @@ tries every way to win one back by putting a person back or swapping two.
 To try more seeds, pass a count: PROGRAM=tmp/booths test/few_spares.py 5000
 """
 import random
-import sys
 
-from helpers import planted
+from helpers import planted, program
+from helpers.checking import check_seeds
+from helpers.conferences import LANGUAGES
 
 STAGGERED = ["09:00-11:00", "10:00-12:00", "11:00-13:00", "09:00-13:00"]
 
@@ -23,15 +24,12 @@ def check_seed(seed):
     people = planted.members(rooms)
     rng.shuffle(people)
     gone = rng.randint(2, 4)
-    people = people[gone:] + [planted.draw_person(rng, f"Spare {at}", rng.choice(planted.LANGUAGES))
+    people = people[gone:] + [planted.draw_person(rng, f"Spare {at}", rng.choice(LANGUAGES))
                               for at in range(gone + rng.randint(0, 2))]
     rng.shuffle(people)
-    try:
-        return planted.plan_again([room[0] for room in rooms], people, planted.bookings(rooms))[2]
-    except Exception:
-        print(f"seed {seed}")
-        raise
+    conference = {"sessions": [session for session, _ in rooms], "interpreters": people}
+    return program.plan(conference, booked=planted.bookings(rooms)).released_seats()
 
 
-released = [check_seed(seed) for seed in range(int(sys.argv[1]) if sys.argv[1:] else 400)]
-assert sum(count >= 5 for count in released) > len(released) / 20, "too few days needed a long chain of moves"
+long_chains = [released >= 5 for released in check_seeds(check_seed, 400)]
+assert sum(long_chains) > len(long_chains) / 20, "too few days needed a long chain of moves"

@@ -6,24 +6,14 @@ with no relay, so we know how good a plan can be.
 """
 import random
 
-from helpers import printed
+from helpers import program
+from helpers.conferences import LANGUAGES
+from helpers.large_day import BOOTH_SIZE, make_sessions
 
-LANGUAGES = ["es", "en", "fr", "de", "it", "pl"]
 ROOMS = 3
-BOOTH_SIZE = 3
 CREW_FEE = 500
-TIMES = ["09:00-11:00", "11:00-13:00", "15:00-18:00"]
 
 rng = random.Random(1)
-
-
-def make_sessions(days):
-    booths = [{"language": language, "people": BOOTH_SIZE} for language in LANGUAGES]
-    return [
-        {"name": f"Room {room}", "when": f"2027-03-{8 + day:02} {times}",
-         "spoken": LANGUAGES, "booths": booths}
-        for day in range(days) for times in TIMES for room in range(ROOMS)
-    ]
 
 
 def make_crew():
@@ -46,13 +36,13 @@ def make_dearer_people(count):
 def check_plan(days, interpreters):
     rng.shuffle(interpreters)
     people = [{"name": f"P{at}", **person} for at, person in enumerate(interpreters)]
-    conference = {"sessions": make_sessions(days), "interpreters": people}
-    result = printed.run(conference)
-    fees, relayed = printed.check(conference, result)
-    assert result.returncode == 0, "the plan has gaps"
+    sessions = [session for day in range(days)
+                for session in make_sessions([LANGUAGES] * ROOMS, f"2027-03-{8 + day:02}")]
+    result = program.plan({"sessions": sessions, "interpreters": people})
+    assert result.exit_code == 0, "the plan has gaps"
 
     least = days * ROOMS * len(LANGUAGES) * BOOTH_SIZE * CREW_FEE
-    cost = fees + 100 * relayed
+    cost = result.total_fees() + 100 * result.relayed_pairs()
     print(f"{len(people)} people: the plan costs {cost}, and the best costs {least}")
     # The search is a heuristic. Among the dearer people it settles 2.3% above the hidden crew, whose
     # languages fit together in very few ways.

@@ -7,10 +7,10 @@ they're hidden in a long list of cheap people who couldn't.
 To try more seeds, pass a count: PROGRAM=tmp/booths test/long_lists.py 2000
 """
 import random
-import sys
 
-from helpers import planted
-from helpers import printed
+from helpers import planted, printed, program
+from helpers.checking import check_seeds, expect
+from helpers.conferences import LANGUAGES
 
 
 def without(teams, gone):
@@ -25,7 +25,7 @@ def draw_room(rng, name):
         for person in planted.members([(session, teams)]):
             # Some of those who follow the floor understand more, which leaves paths to spare.
             if set(person["understands"]) & set(session["spoken"]) and rng.random() < 0.6:
-                person["understands"] += rng.sample(planted.LANGUAGES, 2)
+                person["understands"] += rng.sample(LANGUAGES, 2)
         for person in planted.members([(session, teams)]):
             before, after = without(teams, gone), without(teams, gone + [person])
             if (printed.count_uncovered(session, after) == 0
@@ -70,12 +70,9 @@ def check_seed(seed):
     people += doubles
     rng.shuffle(people)
     options = ["--relay-cost", rng.choice(["0", "100", "5000"])]
-    try:
-        printed.expect(planted.plan_again(sessions, people, booked, *options), (0, 0, 0))
-    except Exception:
-        print(f"seed {seed}")
-        raise
+    result = program.plan({"sessions": sessions, "interpreters": people}, *options, booked=booked)
+    expect(result.gaps(), (0, 0))
+    expect(result.released_seats(), 0)
 
 
-for seed in range(int(sys.argv[1]) if sys.argv[1:] else 60):
-    check_seed(seed)
+check_seeds(check_seed, 60)

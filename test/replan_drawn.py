@@ -3,15 +3,11 @@
 
 To try more seeds, pass a count: PROGRAM=tmp/booths test/replan_drawn.py 5000
 """
-import json
-import os
 import random
-import re
-import sys
-import tempfile
 
-import drawn
-from helpers import printed
+from helpers import printed, program
+from helpers.checking import check_seeds, expect_each_kind
+from helpers.conferences import DATES, TIMES, draw_conference, draw_person, draw_session
 
 # The draws have to reach each of these.
 KINDS = [r"\nwithdrawn", r"\nreleased", r"\nadded", r"No changes", r"no seat\.\n.* is owed",
@@ -26,20 +22,20 @@ def change_conference(rng, conference, title):
     people[:] = [person for person in people if rng.random() < 0.9]
     for person in people:
         if rng.random() < 0.15:
-            absence = rng.choice(drawn.DATES) + rng.choice(drawn.TIMES)
+            absence = rng.choice(DATES) + rng.choice(TIMES)
             person["away"] = rng.choice([[], [absence], [rng.choice(sessions)["when"]]])
         if rng.random() < 0.3:
             person["day_fee"] = rng.randrange(100_000) / 100
-    people.insert(0, drawn.draw_person(rng, f"Newcomer {title}", languages, drawn.DATES))
+    people.insert(0, draw_person(rng, f"Newcomer {title}", languages, DATES))
 
     session = rng.choice(sessions)
     change = rng.choice(["add", "drop", "move", "resize", "none"])
     if change == "add":
-        sessions.append(drawn.draw_session(rng, f"Extra {title}", languages, drawn.DATES))
+        sessions.append(draw_session(rng, f"Extra {title}", languages, DATES))
     elif change == "drop" and len(sessions) > 1:
         sessions.remove(session)
     elif change == "move":
-        session["when"] = printed.date_of(session["when"]) + rng.choice(drawn.TIMES)
+        session["when"] = printed.date_of(session["when"]) + rng.choice(TIMES)
     elif change == "resize":
         rng.choice(session["booths"])["people"] = rng.randint(1, 3)
 
@@ -79,50 +75,30 @@ def edit_by_hand(rng, booked):
                               for seat in entry["seats"]]
 
 
-def plan(conference, booked, options):
-    """Returns the output and the saved entries."""
-    with tempfile.TemporaryDirectory() as folder:
-        path = os.path.join(folder, "booked.json")
-        if booked is not None:
-            with open(path, "w") as file:
-                json.dump({"bookings": booked}, file)
-            options = options + ["--booked", path]
-        result = printed.run(conference, *options, "--save", path)
-        with open(path, encoding="utf-8") as file:
-            saved = json.load(file)["bookings"]
-    try:
-        printed.check(conference, result, booked, saved)
-    except Exception:
-        print(*options, json.dumps(conference), json.dumps(booked), "\n" + result.stdout)
-        raise
-    return result.stdout, saved
-
-
-def gaps(output):
-    return output.count("EMPTY"), output.count("UNCOVERED")
-
-
-def check_seed(seed, change):
+def check_turns(seed, change):
     """Returns the outputs."""
     rng = random.Random(seed)
-    conference, booked, outputs = drawn.draw_conference(rng), None, []
+    conference, booked, outputs = draw_conference(rng), None, []
     for turn in range(3):
-        output, booked = plan(conference, booked, ["--relay-cost", rng.choice(["0", "100"])])
+        first = program.plan(conference, "--relay-cost", rng.choice(["0", "100"]),
+                             booked=booked, save=True)
+        booked = first.saved
 
         # With the same input, only closing a gap may change anything, whatever relay costs.
-        again, saved = plan(conference, booked, ["--relay-cost", rng.choice(["0", "5000"])])
-        if not gaps(again) < gaps(output):
-            assert saved == booked and "No changes." in again, f"seed {seed} changed by itself"
+        again = program.plan(conference, "--relay-cost", rng.choice(["0", "5000"]),
+                             booked=booked, save=True)
+        if not again.gaps() < first.gaps():
+            assert again.saved == booked and "No changes." in again.stdout, "it changed by itself"
 
-        outputs += [output, again]
+        outputs += [first.stdout, again.stdout]
         change(rng, conference, turn)
         if rng.random() < 0.3:
             edit_by_hand(rng, booked)
     return outputs
 
 
-seeds = range(int(sys.argv[1]) if sys.argv[1:] else 120)
-outputs = [output for seed in seeds for change in [change_conference, reschedule]
-           for output in check_seed(seed, change)]
-for kind in KINDS:
-    assert any(re.search(kind, output) for output in outputs), f"no plan had {kind}"
+def check_seed(seed):
+    return check_turns(seed, change_conference) + check_turns(seed, reschedule)
+
+
+expect_each_kind(KINDS, [output for outputs in check_seeds(check_seed, 120) for output in outputs])

@@ -3,45 +3,28 @@
 
 It has to keep every seat that it can, and take about as much CPU time as planning afresh, or less.
 """
-import json
-import random
-import resource
+from helpers import program
+from helpers.checking import expect
+from helpers.conferences import LANGUAGES
+from helpers.large_day import TIMES, make_roster, make_sessions
 
-from helpers import printed
-
-LANGUAGES = ["es", "en", "fr", "de", "it", "pl"]
-TIMES = ["09:00-11:00", "11:00-13:00", "15:00-18:00"]
 MAX_SLOWDOWN = 2
-
-rng = random.Random(1)
-ROSTER = [{"name": f"P{at}", "understands": rng.sample(LANGUAGES, 3),
-           "speaks": rng.sample(LANGUAGES, rng.choice([1, 1, 2])),
-           "day_fee": rng.randrange(400, 900, 10)} for at in range(120)]
-SESSIONS = [{"name": f"Room {room}", "when": f"2027-03-08 {times}", "spoken": LANGUAGES,
-             "booths": [{"language": language, "people": 3} for language in LANGUAGES]}
-            for times in TIMES for room in range(3)]
+ROSTER = make_roster()
+SESSIONS = make_sessions([LANGUAGES] * 3)
 
 
-def plan(sessions, people, booked=None):
-    """Returns the CPU seconds, the number of released seats and the saved entries."""
-    conference = {"sessions": sessions, "interpreters": people}
-    with open("booked.json", "w") as file:
-        json.dump({"bookings": booked}, file)
-    options = [] if booked is None else ["--booked", "booked.json"]
-    before = resource.getrusage(resource.RUSAGE_CHILDREN).ru_utime
-    result = printed.run(conference, *options, "--save", "booked.json")
-    seconds = resource.getrusage(resource.RUSAGE_CHILDREN).ru_utime - before
-    with open("booked.json") as file:
-        saved = json.load(file)["bookings"]
-    printed.check(conference, result, booked, saved)
-    assert result.returncode == 0, "the plan has gaps"
-    return seconds, result.stdout.count("\nreleased"), saved
+def plan_without_gaps(sessions, people, booked=None):
+    result = program.plan({"sessions": sessions, "interpreters": people}, booked=booked, save=True)
+    assert result.exit_code == 0, "the plan has gaps"
+    return result
 
 
-fresh_seconds, _, BOOKED = plan(SESSIONS, ROSTER)
-SEATS = len(printed.places(BOOKED))
+FRESH = plan_without_gaps(SESSIONS, ROSTER)
+BOOKED = FRESH.saved
+SEATS = sum(len(entry["seats"]) for entry in BOOKED)
 
 
+# Each change returns its sessions, people and bookings, and the fewest seats that it can release.
 def cancellations():
     gone = {entry["interpreter"] for entry in BOOKED[::10]}
     return SESSIONS, [person for person in ROSTER if person["name"] not in gone], BOOKED, 0
@@ -83,11 +66,12 @@ def everyone_booked_everywhere():
     return SESSIONS, ROSTER, booked, len(ROSTER) * len(seats) - SEATS
 
 
-printed.expect(plan(SESSIONS, ROSTER, BOOKED)[2], BOOKED)
+expect(plan_without_gaps(SESSIONS, ROSTER, BOOKED).saved, BOOKED)
 for change in [cancellations, new_language, renamed_sessions, late_day, overrun,
                everyone_booked_everywhere]:
     sessions, people, booked, fewest_released = change()
-    seconds, released, _ = plan(sessions, people, booked)
-    print(f"{change.__name__}: {seconds / fresh_seconds:.1f} times as long as planning afresh")
-    printed.expect(released, fewest_released)
-    assert seconds <= MAX_SLOWDOWN * fresh_seconds
+    again = plan_without_gaps(sessions, people, booked)
+    slowdown = again.cpu_seconds / FRESH.cpu_seconds
+    print(f"{change.__name__}: {slowdown:.1f} times as long as planning afresh")
+    expect(again.released_seats(), fewest_released)
+    assert slowdown <= MAX_SLOWDOWN

@@ -4,32 +4,17 @@
 Each day is compared with an ordinary one of the same size, by CPU time, so the machine's speed and
 load don't matter.
 """
-import random
-import resource
+from helpers import program
+from helpers.checking import expect
+from helpers.conferences import LANGUAGES
+from helpers.large_day import TIMES, make_roster, make_sessions
 
-from helpers import printed
-
-LANGUAGES = ["es", "en", "fr", "de", "it", "pl"]
-TIMES = ["09:00-11:00", "11:00-13:00", "15:00-18:00"]
 MAX_SLOWDOWN = 10
-
-rng = random.Random(1)
-ROSTER = [{"name": f"P{at}", "understands": rng.sample(LANGUAGES, 3),
-           "speaks": rng.sample(LANGUAGES, rng.choice([1, 1, 2])),
-           "day_fee": rng.randrange(400, 900, 10)} for at in range(120)]
+ROSTER = make_roster()
 
 
 def plan_day(rooms, people):
-    """`rooms` has each room's spoken languages. Returns the CPU seconds and the empty booths."""
-    booths = [{"language": language, "people": 3} for language in LANGUAGES]
-    sessions = [{"name": f"Room {at}", "when": f"2027-03-08 {times}", "spoken": spoken,
-                 "booths": booths} for times in TIMES for at, spoken in enumerate(rooms)]
-    conference = {"sessions": sessions, "interpreters": people}
-    before = resource.getrusage(resource.RUSAGE_CHILDREN).ru_utime
-    result = printed.run(conference)
-    seconds = resource.getrusage(resource.RUSAGE_CHILDREN).ru_utime - before
-    printed.check(conference, result)
-    return seconds, result.stdout.count("EMPTY")
+    return program.plan({"sessions": make_sessions(rooms), "interpreters": people})
 
 
 def arabic_into_spanish(count):
@@ -54,12 +39,12 @@ SHORT_DAYS = {
     "everyone is in another room": ([LANGUAGES] * 3, one_crew(), 1),
 }
 
-ordinary_seconds, _ = plan_day([LANGUAGES] * 3, ROSTER)
+ordinary = plan_day([LANGUAGES] * 3, ROSTER)
 slowdowns = []
 for title, (rooms, people, staffed_rooms) in SHORT_DAYS.items():
-    seconds, empty = plan_day(rooms, people)
-    slowdowns.append(seconds / ordinary_seconds)
+    short = plan_day(rooms, people)
+    slowdowns.append(short.cpu_seconds / ordinary.cpu_seconds)
     print(f"{title}: {slowdowns[-1]:.1f} times as long as an ordinary day")
-    printed.expect(empty, (len(rooms) - staffed_rooms) * len(TIMES) * len(LANGUAGES))
+    expect(short.empty_booths(), (len(rooms) - staffed_rooms) * len(TIMES) * len(LANGUAGES))
 
 assert max(slowdowns) <= MAX_SLOWDOWN

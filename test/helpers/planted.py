@@ -1,10 +1,7 @@
 """Draws days that are fully staffed and booked, for scripts to change and plan again."""
-import json
-import tempfile
-
 from . import printed
+from .conferences import LANGUAGES
 
-LANGUAGES = ["es", "en", "fr", "de", "it", "pl"]
 DATE = "2027-03-08"
 
 
@@ -51,14 +48,3 @@ def bookings(rooms):
     return [{"interpreter": person["name"], "date": DATE, "fee": person["day_fee"],
              "seats": [{"session": session["name"], "when": session["when"], "booth": into}]}
             for session, teams in rooms for into in teams for person in teams[into]]
-
-
-def plan_again(sessions, people, booked, *options):
-    """Checks the report, and returns its empty booths, uncovered pairs and released seats."""
-    conference = {"sessions": sessions, "interpreters": people}
-    with tempfile.NamedTemporaryFile("w") as file:
-        json.dump({"bookings": booked}, file)
-        file.flush()
-        result = printed.run(conference, "--booked", file.name, *options)
-    printed.check(conference, result, booked)
-    return tuple(result.stdout.count(word) for word in ["EMPTY", "UNCOVERED", "\nreleased"])

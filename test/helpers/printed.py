@@ -1,24 +1,14 @@
-"""Runs the built program, $PROGRAM, and checks every line that it prints, and its exit code.
+"""Checks every line that a run printed, what it saved, and its exit code.
 
 Only the names in the booths are taken from the output. The rest is worked out again from the input,
 by the rules in README.md and NOTES.md.
 """
-import json
-import os
 import re
-import subprocess
 from collections import Counter
 from decimal import Decimal
 from itertools import combinations
 
-
-def run(conference, *options):
-    return subprocess.run([os.environ["PROGRAM"], *options, "-"], input=json.dumps(conference),
-                          encoding="utf-8", capture_output=True)
-
-
-def expect(found, wanted):
-    assert found == wanted, f"found {found!r}, but wanted {wanted!r}"
+from .checking import expect
 
 
 def rows(table):
@@ -283,21 +273,16 @@ def paid_days(planned, people, booked, followed):
 
 
 def check_fees(table, days, people):
-    """Returns the total."""
     wanted, total = [["Interpreter", "Days", "EUR"]], 0
     for name in people:
         if fees := [Decimal(str(day["fee"])) for day in days if day["interpreter"] == name]:
             wanted.append([name, str(len(fees)), f"{sum(fees):.2f}"])
             total += sum(fees)
     expect(rows(table), wanted + [["Total", f"{total:.2f}"]])
-    return total
 
 
-def check(conference, result, booked=None, saved=None):
-    """Returns the total of the fees, and the number of relayed pairs.
-
-    `booked` has the entries that the run read, and `saved` those that it wrote.
-    """
+def check(result):
+    conference, booked, saved = result.conference, result.booked, result.saved
     assert result.stdout, result.stderr
     people = {person["name"]: person for person in conference["interpreters"]}
     blocks = iter(result.stdout.split("\n\n"))
@@ -332,7 +317,7 @@ def check(conference, result, booked=None, saved=None):
     if saved is not None:
         expect(saved, days)
     expect(next(blocks), "== Fees ==")
-    total = check_fees(next(blocks), days, people)
+    check_fees(next(blocks), days, people)
     if owed := [f"{day['interpreter']} is owed {day['fee']:.2f} for {day['date']}, with no seat."
                 for day in days if not day["seats"]]:
         expect(next(blocks).splitlines(), owed)
@@ -344,5 +329,4 @@ def check(conference, result, booked=None, saved=None):
 
     has_gaps = any(line.startswith("!") for line in result.stdout.splitlines())
     complaint = "booths: the plan has gaps, which are on the lines that start with !\n"
-    expect((result.returncode, result.stderr), (1, complaint) if has_gaps else (0, ""))
-    return total, kinds["via"]
+    expect((result.exit_code, result.stderr), (1, complaint) if has_gaps else (0, ""))
