@@ -1,7 +1,7 @@
 #!/usr/bin/env python3
 """Plans days with few people to spare again after cancellations, with the built program.
 
-Filling a seat then takes a long chain of moves, which may lose seats on the way. printed.check
+Filling a seat then takes a long chain of moves, which may lose seats on the way. lost_seats.py
 tries every way to win one back by putting a person back or swapping two.
 
 To try more seeds, pass a count: PROGRAM=tmp/booths test/few_spares.py 5000

@@ -8,7 +8,7 @@ To try more seeds, pass a count: PROGRAM=tmp/booths test/long_lists.py 2000
 """
 import random
 
-from helpers import planted, printed, program
+from helpers import planted, program, rules
 from helpers.checking import check_seeds, expect
 from helpers.conferences import LANGUAGES
 
@@ -28,7 +28,7 @@ def draw_room(rng, name):
                 person["understands"] += rng.sample(LANGUAGES, 2)
         for person in planted.members([(session, teams)]):
             before, after = without(teams, gone), without(teams, gone + [person])
-            if (printed.count_uncovered(session, after) == 0
+            if (rules.count_uncovered(session, after) == 0
                     and planted.count_idle(session, after) > planted.count_idle(session, before)):
                 gone.append(person)
         if gone:

@@ -5,9 +5,11 @@ To try more seeds, pass a count: PROGRAM=tmp/booths test/replan_drawn.py 5000
 """
 import random
 
-from helpers import printed, program
+from helpers import program
+from helpers.bookings import key
 from helpers.checking import check_seeds, expect_each_kind
 from helpers.conferences import DATES, TIMES, draw_conference, draw_person, draw_session
+from helpers.rules import date_of
 
 # The draws have to reach each of these.
 KINDS = [r"\nwithdrawn", r"\nreleased", r"\nadded", r"No changes", r"no seat\.\n.* is owed",
@@ -35,7 +37,7 @@ def change_conference(rng, conference, title):
     elif change == "drop" and len(sessions) > 1:
         sessions.remove(session)
     elif change == "move":
-        session["when"] = printed.date_of(session["when"]) + rng.choice(TIMES)
+        session["when"] = date_of(session["when"]) + rng.choice(TIMES)
     elif change == "resize":
         rng.choice(session["booths"])["people"] = rng.randint(1, 3)
 
@@ -50,9 +52,9 @@ def reschedule(rng, conference, _title):
     for session in sessions:
         start = rng.randint(8, 12)
         hours = f"{start:02}:00-{start + rng.randint(1, 4):02}:{rng.choice(['00', '01'])}"
-        when = rng.choice([session["when"]] + [f"{printed.date_of(session['when'])} {hours}"] * 3)
+        when = rng.choice([session["when"]] + [f"{date_of(session['when'])} {hours}"] * 3)
         name = rng.choice([session["name"], "Session 0", "SESSION 0"])
-        if all((printed.key(other["name"]), other["when"]) != (printed.key(name), when)
+        if all((key(other["name"]), other["when"]) != (key(name), when)
                for other in sessions):
             session.update(name=name, when=when)
     times += [session["when"] for session in sessions]

@@ -1,5 +1,5 @@
 """Draws days that are fully staffed and booked, for scripts to change and plan again."""
-from . import printed
+from . import rules
 from .conferences import LANGUAGES
 
 DATE = "2027-03-08"
@@ -14,12 +14,12 @@ def draw_person(rng, name, into):
 
 
 def count_idle(session, teams):
-    return sum(not printed.works_from(person, into, session, teams)
+    return sum(not rules.works_from(person, into, session, teams)
                for into in teams for person in teams[into])
 
 
 def count_faults(session, teams):
-    return printed.count_uncovered(session, teams) + count_idle(session, teams)
+    return rules.count_uncovered(session, teams) + count_idle(session, teams)
 
 
 def draw_room(rng, name, times, booths, size):
