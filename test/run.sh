@@ -6,6 +6,11 @@ examples="$(dirname "$0")/../examples"
 "$PROGRAM" "$examples/hearing.json" > plan
 diff "$examples/hearing.txt" plan
 
+# The cancellation that README.md goes through.
+"$PROGRAM" --save kept.json "$examples/hearing.json" > /dev/null
+"$PROGRAM" --booked kept.json --save kept.json "$examples/cancellation.json" > replan
+diff "$examples/cancellation.txt" replan
+
 # A plan that couldn't be written mustn't look like a success.
 if [ -w /dev/full ]; then
   code=0
