@@ -191,7 +191,9 @@ fn Search.booths_to_fill(edit self) -> List<BoothId> {
 // Seats only people who have work, so it may leave vacancies. If too few people are free to ever
 // fill them, it empties the booth instead.
 fn Search.fill(edit self, booth: BoothId) {
-  var free = @draft.booths[booth].candidates.filter(person => @draft.clash(person, booth) is none)
+  // One copy is quicker than `filter`, which would grow a long list many times.
+  var free = copy @draft.booths[booth].candidates
+  free.retain(person => @draft.clash(person, booth) is none)
   if free.size < @draft.booths[booth].vacancies() { return @empty(booth) }
 
   free.retain(person => @draft.has_work(person, booth))
